@@ -1,0 +1,22 @@
+# Notes
+
+## Open questions
+- **Which units?** SPEC.md names none. Flows are in L/s, pressures in Pa and leakage in L/s per Pa.
+- **Is any flow the right way enough?** SPEC.md gives no least pressure difference, so the faintest
+  flow passes. Each door's weakest case is shown, for the engineer to judge.
+- **May two doors join the same two rooms?** Yes, as many laboratories have two, and each counts
+  once. The form says so when a second is entered, in case it's the first one seen from its other
+  side.
+- **Does every door have a required way?** No. One can be marked "either way", as for leakage
+  through an outer wall. It carries air, but neither passes nor fails.
+
+## Rules that must always hold
+1. A door passes only if air moves the required way in every listed case. Still air, an unknown flow
+   and an empty list of cases never pass.
+2. Each door is counted once: what one room loses through it, the other side gains.
+3. The pressures balance every room: its supply, less its exhaust and its hoods, leaves by its doors.
+4. A room with no leakage path to outside is reported, and is never given a pressure. Every other
+   room gets one.
+5. A preview changes nothing until I apply it, and then it changes only that supply.
+6. The results on the screen and in the report are those of the worksheet as it stands.
+7. My entries aren't lost, and a file that's damaged or that someone else changed isn't overwritten.
