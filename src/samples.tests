@@ -1,0 +1,26 @@
+// Worksheets for the tests of other modules.
+import ./worksheet { Amount, Door, Place, Room, Worksheet }
+
+// A corridor with two laboratories, and a store that has no door. Air leaves Chemistry by D-101
+// when both of its hoods are closed.
+pub const wing_json: [u8] = embed "../examples/wing.json"
+
+pub fn wing() -> Worksheet {
+  Worksheet.from_json(wing_json) catch _ { panic("the example is valid") }
+}
+
+pub fn place(name: Str) -> Place {
+  if name == "Outside" { :outside } else { :room(name) }
+}
+
+// Each room is (name, supply, exhaust), and each door is (from, to, leakage) and is required.
+pub fn building(rooms: [(Str, Amount, Amount)], doors: [(Str, Str, Amount)]) -> Worksheet {
+  var sheet = Worksheet.new()
+  for (name, supply, exhaust) in rooms { sheet.rooms.push(Room { name, supply, exhaust }) }
+  for at, (from, to, leakage) in doors {
+    name = "D{at + 1}"
+    sheet.doors.push(Door { name, from: place(from), to: place(to), leakage, is_required: true })
+  }
+
+  sheet
+}
