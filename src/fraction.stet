@@ -1,0 +1,19 @@
+// Exact results, which are rounded only to be shown.
+import big { Integer }
+
+pub data Fraction { numerator: Integer, denominator: Integer } where denominator.sign() > 0
+
+pub fn Fraction.sign(self) -> Int { @numerator.sign() }
+
+pub fn Fraction.is_below(self, other: Fraction) -> Bool {
+  @numerator.mul(other.denominator).compare(other.numerator.mul(@denominator)) < 0
+}
+
+// Has a sign unless it's exactly zero, so "+0.00" is a faint flow and "0.00" is none at all.
+pub fn Fraction.signed_text(self) -> Text {
+  hundredths = @numerator.abs().mul_int(100).div_rounded(@denominator, :half_up)
+    else panic("the denominator is positive")
+  digits = hundredths.decimal().pad_start(3, '0')
+  sign = if @sign() > 0 { "+" } else if @sign() < 0 { "-" } else { "" }
+  "{sign}{digits[..digits.size - 2]}.{digits[digits.size - 2..]}"
+}

@@ -1,0 +1,151 @@
+// The linear leakage model. A door carries its leakage times the pressure difference across it,
+// outside is at 0 Pa, and each room's pressure is whatever makes its doors carry its surplus.
+import big { Integer }
+import ./fraction { Fraction }
+import ./leak_paths { vented_places }
+import ./linear { Equation }
+import ./worksheet { Case, Door, Place, Room, Worksheet }
+
+// The pressures in one case, in Pa. A room with no path to outside has no numerator.
+pub type Pressures { numerators: Map<Place, Integer>, denominator: Integer }
+  where denominator.sign() > 0
+
+pub fn Pressures.at(self, place: Place) -> Fraction? {
+  claim (result is not none) == @numerators.has(place)
+
+  Fraction { numerator: try @numerators.get(place), denominator: @denominator }
+}
+
+// The flow from the door's `from` side to its `to` side, in L/s.
+pub fn Pressures.flow(self, door: Door) -> Fraction? { @outflow(door, door.from) }
+
+// What one side of the door loses through it, in L/s.
+pub fn Pressures.outflow(self, door: Door, side: Place) -> Fraction? {
+  here = try @numerators.get(side)
+  there = try @numerators.get(door.other_side(side))
+  Fraction {
+    numerator: here.sub(there).mul_int(door.leakage.units),
+    denominator: @denominator.mul_int(1000),
+  }
+}
+
+// What one side of the door gains through it, in L/s.
+pub fn Pressures.inflow(self, door: Door, side: Place) -> Fraction? {
+  @outflow(door, door.other_side(side))
+}
+
+pub proof fn one_sides_loss_is_the_others_gain(pressures: Pressures, door: Door) {
+  claim match (pressures.inflow(door, door.from), pressures.inflow(door, door.to)) {
+    (some(a), some(b)) => {
+      a.numerator.value() == -b.numerator.value() and a.denominator.value() == b.denominator.value()
+    }
+    (none, none) => true
+    else => false
+  }
+}
+
+// The room's doors carry away exactly its surplus. Both sides are in thousandths of a L/s, times
+// the denominator.
+spec fn Pressures.balances_room(self, sheet: Worksheet, case: Case, room: Room) -> Bool {
+  sheet.doors.sum(door => @scaled_loss(door, room.place()))
+    == sheet.surplus(room, case) * @denominator.value()
+}
+
+spec fn Pressures.scaled_loss(self, door: Door, place: Place) -> Int {
+  from = @numerators.get(door.from) else return 0
+  to = @numerators.get(door.to) else return 0
+  flow = (from.value() - to.value()) * door.leakage.units
+  if door.from == place { flow } else if door.to == place { -flow } else { 0 }
+}
+
+fn Pressures.is_room_balanced(self, sheet: Worksheet, case: Case, room: Room) -> Bool {
+  claim result == @balances_room(sheet, case, room)
+
+  place = room.place()
+  var lost = Integer.from_int(0)
+  for at, door in sheet.doors {
+    invariant lost.value() == sheet.doors[..at].sum(each => @scaled_loss(each, place))
+
+    if door.touches(place) and @outflow(door, place) is some(flow) {
+      lost = lost.add(flow.numerator)
+    }
+  }
+
+  lost.compare(Integer.from_i128(sheet.surplus(room, case)).mul(@denominator)) == 0
+}
+
+// Returns an equation for each of the unknowns, with a right-hand side for each case.
+fn balance_equations(sheet: Worksheet, unknowns: Map<Place, Size>) -> List<Equation> {
+  zeros = List.filled(sheet.cases.size, Integer.from_int(0))
+  var equations = List.filled(unknowns.size, Equation { terms: Map(), constants: zeros })
+
+  // Outside's equation just says that its pressure is zero, so the others can leave it out.
+  outside = unknowns.get(:outside) else panic("outside has a pressure")
+  equations[outside].add_term(outside, Integer.from_int(1))
+
+  for room in sheet.rooms {
+    here = unknowns.get(room.place()) else continue
+    equations[here].constants =
+      sheet.cases.map(case => Integer.from_i128(sheet.surplus(room, case)))
+  }
+
+  for door in sheet.doors {
+    from = unknowns.get(door.from) else continue
+    to = unknowns.get(door.to) else continue
+    leakage = Integer.from_int(door.leakage.units)
+    for (here, there) in [(from, to), (to, from)] {
+      if here == outside { continue }
+      equations[here].add_term(here, leakage)
+      if there != outside { equations[here].add_term(there, leakage.neg()) }
+    }
+  }
+
+  equations
+}
+
+// Outside is at zero, and every room that has a pressure is in balance.
+pub spec fn Pressures.balances(self, sheet: Worksheet, case: Case) -> Bool {
+  @numerators.get(:outside) is some(outside)
+    and outside.value() == 0
+    and every room in sheet.rooms {
+      if @numerators.has(room.place()) { @balances_room(sheet, case, room) }
+    }
+}
+
+// The solver isn't proved, so each of its answers is checked.
+fn Pressures.check_balance(self, sheet: Worksheet, case: Case) {
+  claim @balances(sheet, case)
+
+  if not (@at(:outside) is some(outside) and outside.sign() == 0) { panic("outside is at 0 Pa") }
+  for room in sheet.rooms {
+    if @numerators.has(room.place()) and not @is_room_balanced(sheet, case, room) {
+      panic("the solved pressures balance every room")
+    }
+  }
+}
+
+pub spec fn Pressures.covers_exactly(self, places: Set<Place>) -> Bool {
+  every place: Place { @numerators.has(place) == places.has(place) }
+}
+
+// Returns the pressures in each case of a worksheet that has passed its `check`.
+pub fn solve(sheet: Worksheet) -> List<Pressures> {
+  claim result.size == sheet.cases.size
+  claim every pressures in result { pressures.covers_exactly(vented_places(sheet.doors)) }
+  claim every at, case in sheet.cases { result[at].balances(sheet, case) }
+
+  vented = vented_places(sheet.doors)
+  var unknowns = Map<Place, Size>()
+  for place in vented { unknowns[place] = unknowns.size }
+  solution = linear.solve(balance_equations(sheet, unknowns))
+
+  var solved = List<Pressures>()
+  for at, case in sheet.cases {
+    numerators = Map.of(vented.keys(), place => (place, solution.numerators[unknowns[place]][at]))
+    pressures = Pressures { numerators, denominator: solution.denominator }
+    pressures.check_balance(sheet, case)
+    solved.push(pressures)
+  }
+
+  solved
+}
