@@ -16,11 +16,31 @@ pub fn Pressures.at(self, place: Place) -> Fraction? {
   Fraction { numerator: try @numerators.get(place), denominator: @denominator }
 }
 
+// The model's flow through a door, in thousandths of a L/s times the denominator. An unknown flow
+// counts as 0, so it goes neither way.
+pub spec fn Pressures.scaled_flow(self, door: Door) -> Int {
+  from = @numerators.get(door.from) else return 0
+  to = @numerators.get(door.to) else return 0
+  (from.value() - to.value()) * door.leakage.units
+}
+
+pub spec fn Pressures.is_higher(self, high: Place, low: Place) -> Bool {
+  @numerators.get(high) is some(a) and @numerators.get(low) is some(b) and a.value() > b.value()
+}
+
 // The flow from the door's `from` side to its `to` side, in L/s.
-pub fn Pressures.flow(self, door: Door) -> Fraction? { @outflow(door, door.from) }
+pub fn Pressures.flow(self, door: Door) -> Fraction? {
+  claim (result is not none) == (@numerators.has(door.from) and @numerators.has(door.to))
+  claim if result is some(flow) {
+    flow.numerator.value() == @scaled_flow(door)
+      and flow.denominator.value() == 1000 * @denominator.value()
+  }
+
+  @outflow(door, door.from)
+}
 
 // What one side of the door loses through it, in L/s.
-pub fn Pressures.outflow(self, door: Door, side: Place) -> Fraction? {
+fn Pressures.outflow(self, door: Door, side: Place) -> Fraction? {
   here = try @numerators.get(side)
   there = try @numerators.get(door.other_side(side))
   Fraction {
@@ -52,9 +72,7 @@ spec fn Pressures.balances_room(self, sheet: Worksheet, case: Case, room: Room) 
 }
 
 spec fn Pressures.scaled_loss(self, door: Door, place: Place) -> Int {
-  from = @numerators.get(door.from) else return 0
-  to = @numerators.get(door.to) else return 0
-  flow = (from.value() - to.value()) * door.leakage.units
+  flow = @scaled_flow(door)
   if door.from == place { flow } else if door.to == place { -flow } else { 0 }
 }
 

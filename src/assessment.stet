@@ -1,0 +1,96 @@
+// A worksheet together with its results, so that neither can change without the other.
+import ./leak_paths { vented_places }
+import ./pressures { Pressures }
+import ./verdict { Verdict, judge }
+import ./worksheet { Room, Worksheet }
+
+pub type Assessment {
+  pub readonly sheet: Worksheet,
+  pub readonly cases: List<Pressures>,
+  pub readonly verdicts: List<Verdict>,
+  // The rooms that have no leakage path to outside.
+  pub readonly sealed_rooms: List<Room>,
+}
+  claim @cases.size == @sheet.cases.size and @verdicts.size == @sheet.doors.size
+  claim every at, case in @sheet.cases { @cases[at].balances(@sheet, case) }
+  claim every case in @cases { case.covers_exactly(vented_places(@sheet.doors)) }
+  claim every at, door in @sheet.doors { @verdicts[at] == judge(door, @cases) }
+  claim every at, door in @sheet.doors {
+    if @verdicts[at] is :passes {
+      @cases.size > 0 and every case in @cases { case.scaled_flow(door) > 0 }
+    }
+  }
+  claim @sealed_rooms == find_sealed_rooms(@sheet)
+
+fn find_sealed_rooms(sheet: Worksheet) -> List<Room> {
+  claim every room in sheet.rooms {
+    result.has(room) == not vented_places(sheet.doors).has(room.place())
+  }
+
+  vented = vented_places(sheet.doors)
+  sheet.rooms.filter(room => not vented.has(room.place()))
+}
+
+pub fn Assessment.of(take sheet: Worksheet) -> Assessment {
+  claim if succeeds { identical(result.sheet, old sheet) }
+
+  sheet.check()
+  cases = pressures.solve(sheet)
+  verdicts = sheet.doors.map(door => judge(door, cases))
+  sealed_rooms = find_sealed_rooms(sheet)
+  Assessment { sheet, cases, verdicts, sealed_rooms }
+}
+
+// The door's verdict if this were the only case.
+pub fn Assessment.verdict_in(self, door: Size, case: Size) -> Verdict {
+  judge(@sheet.doors[door], @cases[case..case + 1])
+}
+
+pub fn Assessment.is_failing(self, door: Size) -> Bool {
+  @sheet.doors[door].is_required and @verdicts[door] is not :passes
+}
+
+pub fn Assessment.failing_doors(self) -> List<Size> {
+  claim every door in 0..@verdicts.size { result.has(door) == @is_failing(door) }
+
+  var failing = List<Size>()
+  for door in 0..@verdicts.size {
+    if @is_failing(door) { failing.push(door) }
+  }
+
+  failing
+}
+
+pub type Outcome = pass | failure | incomplete
+
+pub fn Assessment.outcome(self) -> Outcome {
+  // The worksheet never passes while air is still or goes the wrong way at a required door.
+  claim if result is :pass {
+    every door in @sheet.doors {
+      not door.is_required or every case in @cases { case.scaled_flow(door) > 0 }
+    }
+  }
+
+  claim if result is :pass { @sealed_rooms.is_empty() and @cases.size > 0 }
+
+  if not @sealed_rooms.is_empty() or not @failing_doors().is_empty() { return :failure }
+  if @sheet.doors.any(door => door.is_required) { :pass } else { :incomplete }
+}
+
+pub fn Assessment.summary(self) -> Text {
+  outcome = match @outcome() {
+    :pass => "PASS"
+    :failure => "FAIL"
+    :incomplete => return "INCOMPLETE: no door has a required way yet"
+  }
+
+  required = @sheet.doors.count(door => door.is_required)
+  passing = @verdicts.count(each => each is :passes)
+  var text =
+    "{outcome}: {passing} of {required} doors pass in {@cases.size.with_noun("case", "cases")}"
+  if not @sealed_rooms.is_empty() {
+    text.add("; {@sealed_rooms.size.with_noun("room has", "rooms have")} no path to outside")
+  }
+
+  text
+}

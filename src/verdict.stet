@@ -1,0 +1,59 @@
+// Whether a door passes, over all of the operating cases.
+import ./pressures { Pressures }
+import ./worksheet { Door }
+
+// `steady` and `swings` are for a door that has no required way.
+pub table Verdict | label: Str {
+  passes          | "pass"
+  reverses        | "REVERSED"
+  stalls          | "NO FLOW"
+  unsolved        | "UNSOLVED"
+  untested        | "UNTESTED"
+  steady          | "free"
+  swings          | "swings"
+}
+
+// Returns 1 if air goes from `from` to `to`, -1 if it goes back and 0 if it's still.
+fn direction(door: Door, pressures: Pressures) -> Int? {
+  claim (result == 1) == (pressures.scaled_flow(door) > 0)
+  claim (result == -1) == (pressures.scaled_flow(door) < 0)
+
+  pressures.flow(door)?.sign()
+}
+
+pub fn judge(door: Door, cases: [Pressures]) -> Verdict {
+  // A door passes exactly when air moves the required way in every case.
+  claim (result is :passes)
+    == (door.is_required and cases.size > 0 and every case in cases { case.scaled_flow(door) > 0 })
+
+  // A reversal is always flagged as one.
+  claim (result is :reverses)
+    == (door.is_required and any case in cases { case.scaled_flow(door) < 0 })
+
+  // No door passes unless the laboratory's pressure is always below the corridor's.
+  claim if result is :passes {
+    every case in cases { case.is_higher(door.from, door.to) }
+  }
+
+  if cases.is_empty() { return :untested }
+  directions = cases.map(case => direction(door, case))
+  goes_back = directions.has(-1)
+  if door.is_required and goes_back { return :reverses }
+  if directions.has(none) { return :unsolved }
+  if door.is_required {
+    return if directions.all(way => way == 1) { :passes } else { :stalls }
+  }
+
+  if goes_back and directions.has(1) { :swings } else { :steady }
+}
+
+// Returns the first case with the least flow the required way, or none if no flow is known.
+pub fn weakest_case(door: Door, cases: [Pressures]) -> Size? {
+  var weakest: Size = 0, least = try cases.first()?.flow(door)
+  for at, case in cases {
+    flow = try case.flow(door)
+    if flow.is_below(least) { (weakest, least) = (at, flow) }
+  }
+
+  weakest
+}
