@@ -2,15 +2,16 @@
 import ./pressures { Pressures }
 import ./worksheet { Door }
 
-// `steady` and `swings` are for a door that has no required way.
-pub table Verdict | label: Str {
-  passes          | "pass"
-  reverses        | "REVERSED"
-  stalls          | "NO FLOW"
-  unsolved        | "UNSOLVED"
-  untested        | "UNTESTED"
-  steady          | "free"
-  swings          | "swings"
+// `steady` and `swings` are for a door that has no required way. `label_in_case` is for a verdict
+// on one case alone, which mustn't read as if the door had passed.
+pub table Verdict | label: Str | label_in_case: Str {
+  passes          | "pass"     | "ok"
+  reverses        | "REVERSED" | "REVERSED"
+  stalls          | "NO FLOW"  | "NO FLOW"
+  unsolved        | "UNSOLVED" | "UNSOLVED"
+  untested        | "UNTESTED" | "UNTESTED"
+  steady          | "free"     | "free"
+  swings          | "swings"   | "swings"
 }
 
 // Returns 1 if air goes from `from` to `to`, -1 if it goes back and 0 if it's still.
