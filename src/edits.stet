@@ -1,0 +1,102 @@
+// Changes to a worksheet. Each keeps the references between records right, but may leave a name
+// that's blank or taken, so the result still has to pass `check`.
+import ./worksheet { Case, Door, Hood, Kind, Room, Sash, Worksheet }
+
+pub type Entry = room(Room) | hood(Hood) | door(Door) | case(Case)
+
+// A record, by its position in the worksheet's list of that kind.
+pub data Target { kind: Kind, at: Size }
+
+pub fn Entry.name(self) -> Text {
+  match self {
+    :room(room) => room.name
+    :hood(hood) => hood.name
+    :door(door) => door.name
+    :case(case) => case.name
+  }
+}
+
+pub fn entry_at(sheet: Worksheet, target: Target) -> Entry {
+  match target.kind {
+    :room => :room(sheet.rooms[target.at])
+    :hood => :hood(sheet.hoods[target.at])
+    :door => :door(sheet.doors[target.at])
+    :case => :case(sheet.cases[target.at])
+  }
+}
+
+pub fn add(edit sheet: Worksheet, entry: Entry) {
+  match entry {
+    :room(room) => sheet.rooms.push(room)
+    :hood(hood) => sheet.hoods.push(hood)
+    :door(door) => sheet.doors.push(door)
+    :case(case) => sheet.cases.push(case)
+  }
+}
+
+// Puts the entry in place of the record of its kind at this position.
+pub fn revise(edit sheet: Worksheet, at: Size, entry: Entry) {
+  match entry {
+    :room(room) => revise_room(edit sheet, at, room)
+    :hood(hood) => revise_hood(edit sheet, at, hood)
+    :door(door) => sheet.doors[at] = door
+    :case(case) => sheet.cases[at] = case
+  }
+}
+
+fn revise_room(edit sheet: Worksheet, at: Size, room: Room) {
+  former = replace(edit sheet.rooms[at], room)
+  for edit hood in sheet.hoods {
+    if hood.room == former.name { hood.room = room.name }
+  }
+
+  for edit door in sheet.doors {
+    if door.from == former.place() { door.from = room.place() }
+    if door.to == former.place() { door.to = room.place() }
+  }
+}
+
+fn revise_hood(edit sheet: Worksheet, at: Size, hood: Hood) {
+  former = replace(edit sheet.hoods[at], hood)
+  for edit case in sheet.cases {
+    if case.hoods.swap_remove(former.name) is some(sash) { case.hoods[hood.name] = sash }
+  }
+}
+
+pub fn remove(edit sheet: Worksheet, target: Target) {
+  match target.kind {
+    :room => remove_room(edit sheet, target.at)
+    :hood => remove_hood(edit sheet, target.at)
+    :door => _ = sheet.doors.remove(target.at)
+    :case => _ = sheet.cases.remove(target.at)
+  }
+}
+
+// Its hoods and doors go with it.
+fn remove_room(edit sheet: Worksheet, at: Size) {
+  room = sheet.rooms.remove(at)
+  sheet.doors.retain(door => not door.touches(room.place()))
+  while sheet.hoods.find_where(hood => hood.room == room.name) is some(inside) {
+    remove_hood(edit sheet, inside)
+  }
+}
+
+fn remove_hood(edit sheet: Worksheet, at: Size) {
+  hood = sheet.hoods.remove(at)
+  for edit case in sheet.cases { case.hoods.swap_remove(hood.name) }
+}
+
+// Opens the hood in this case if it's closed, and closes it if it's open.
+pub fn toggle_hood(edit case: Case, hood: Hood) {
+  claim case.sash(hood) != (old case).sash(hood)
+  claim every other: Hood {
+    other.name == hood.name or case.sash(other) == (old case).sash(other)
+  }
+
+  sash: Sash = if case.sash(hood) is :open { :closed } else { :open }
+  if sash == case.other_hoods {
+    case.hoods.swap_remove(hood.name)
+  } else {
+    case.hoods[hood.name] = sash
+  }
+}
