@@ -61,6 +61,12 @@ pub fn Assessment.failing_doors(self) -> List<Size> {
   failing
 }
 
+// True if the room has no path to outside, or one of its doors fails.
+pub fn Assessment.needs_attention(self, room: Room) -> Bool {
+  place = room.place()
+  @sealed_rooms.has(room) or @failing_doors().any(door => @sheet.doors[door].touches(place))
+}
+
 pub type Outcome = pass | failure | incomplete
 
 pub fn Assessment.outcome(self) -> Outcome {

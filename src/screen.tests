@@ -1,0 +1,23 @@
+// Runs the view with no terminal, for the tests of each page.
+import extra/term_ui as ui
+import ./app { App }
+import ./view
+import ./worksheet { Worksheet }
+
+pub const down = "\x1b[B"
+pub const right = "\x1b[C"
+pub const escape = "\x1b"
+pub const clear = "\x15"
+
+pub data Screen { app: App, session: ui.Session }
+
+pub fn Screen.new(sheet: Worksheet) -> Screen {
+  Screen { app: App.new(sheet), session: ui.Session.new((80, 24)) }
+}
+
+// Returns what's on the screen after these keys, with each run of spaces made into one.
+pub fn Screen.press(edit self, keys: Str) -> ignorable Text {
+  @session.send_keys(keys)
+  frame = @session.render((edit provider) => with ui.View = edit provider { view.show(edit @app) })
+  frame.text().lines().map(line => line.words().list().join(" ")).join("\n")
+}

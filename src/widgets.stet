@@ -1,0 +1,58 @@
+// Pieces that several pages draw.
+import extra/term_ui as ui
+import extra/tui { Style }
+import ./assessment { Assessment }
+import ./verdict { Verdict }
+
+pub const good = Style { color: :green }
+pub const bad = Style { color: :red, bold: true }
+pub const doubtful = Style { color: :yellow }
+pub const muted = Style { dim: true }
+
+pub table verdict_style(result_of_door: Verdict) -> Style {
+  :passes                => good
+  :reverses or :stalls   => bad
+  :unsolved or :untested => doubtful
+  :steady or :swings     => Style {}
+}
+
+pub fn outcome_style(found: Assessment) -> Style {
+  match found.outcome() {
+    :pass => good
+    :failure => bad
+    :incomplete => doubtful
+  }
+}
+
+pub fn name_column(title: Str) -> ui.TableColumn { ui.TableColumn { title } }
+
+// Numbers and results get all the room that they need, and names share the rest.
+pub fn number_column(title: Str) -> ui.TableColumn {
+  ui.TableColumn { title, width: :fit, align: :right }
+}
+
+pub data Row { cells: List<Text>, style: Style = Style {} }
+
+// Returns the selected row.
+pub fn row_table(
+  name: Str,
+  columns: [ui.TableColumn],
+  count: Size,
+  selected: Size,
+  takes_focus: Bool = true,
+  row_at: fn(Size) -> Row,
+) -> Size {
+  ui.table_list(name, columns, count, selected, takes_focus: takes_focus, (at, column) => {
+    row = row_at(at)
+    ui.label(row.cells[column], style: row.style, align: columns[column].align)
+  })
+}
+
+pub fn positions_where<T>(items: [T], is_wanted: fn(T) -> Bool) -> List<Size> {
+  var positions = List<Size>()
+  for at, item in items {
+    if is_wanted(item) { positions.push(at) }
+  }
+
+  positions
+}
