@@ -1,13 +1,22 @@
 // The state of the interface, and what the user can do to it.
 import ./assessment { Assessment }
+import ./edits { Entry, Target }
+import ./form { BadAmount, Form }
 import ./pressures { Pressures }
-import ./worksheet { Worksheet }
+import ./worksheet { Problem, Worksheet }
 
 // The selected row of each list.
 pub data Cursor { room: Size = 0, room_hood: Size = 0, room_door: Size = 0, case: Size = 0 }
 
 // The state is copied at every key, so its large parts are Frozen.
-pub type App { pub readonly found: Frozen<Assessment>, pub cursor: Cursor = Cursor {} }
+pub type App {
+  pub readonly found: Frozen<Assessment>,
+  past: List<Frozen<Worksheet>> = [],
+  pub cursor: Cursor = Cursor {},
+  pub form: Form? = none,
+  // What the last key did, if that isn't plain to see.
+  pub notice: Text = "",
+}
 
 pub fn App.new(take sheet: Worksheet) -> App { App { found: Frozen.of(Assessment.of(sheet)) } }
 
@@ -16,4 +25,72 @@ pub fn App.pressures(self) -> read Pressures? { @found.cases.get(@cursor.case) }
 
 pub fn App.next_case(edit self) {
   if not @found.cases.is_empty() { @cursor.case = (@cursor.case + 1) % @found.cases.size }
+}
+
+// Every change to the worksheet comes through here.
+fn App.adopt(edit self, take next: Frozen<Assessment>) {
+  @found = next
+  if @cursor.case >= @found.cases.size { @cursor.case = max(@found.cases.size - 1, 0) }
+}
+
+fn App.commit(edit self, take next: Frozen<Assessment>) {
+  if next.sheet != @found.sheet { @past.push(Frozen.of(@found.sheet)) }
+  @adopt(next)
+}
+
+pub fn App.undo(edit self) {
+  earlier = @past.pop() else {
+    @notice = "There's nothing to undo."
+    return
+  }
+
+  restored = Assessment.of(earlier.into_owned()) catch _ { panic("it was valid before") }
+  @adopt(Frozen.of(restored))
+  @notice = "Undid the last change."
+}
+
+pub fn App.start_adding(edit self, blank: Entry) { @form = Form.new(@found.sheet, blank, none) }
+
+pub fn App.start_revising(edit self, target: Target) {
+  @form = Form.new(@found.sheet, edits.entry_at(@found.sheet, target), target.at)
+}
+
+// If the form has a mistake, it stays open and says what that is.
+pub fn App.submit_form(edit self) {
+  submitted = @form.take() else return
+  @enter(submitted.read(@found.sheet), submitted.at) catch e {
+    error = match e {
+      BadAmount(bad) => bad.message()
+      Problem(problem) => problem.message()
+    }
+
+    @form = Form { ..submitted, error }
+  }
+}
+
+fn App.enter(edit self, entry: Entry, at: Size?) {
+  claim if fails { identical(self, old self) }
+
+  var sheet = @found.sheet
+  if at is some(position) {
+    edits.revise(edit sheet, position, entry)
+  } else {
+    edits.add(edit sheet, entry)
+  }
+
+  @commit(Frozen.of(Assessment.of(sheet)))
+
+  // A new room or case is selected, ready for its details.
+  if at is none and entry is :room(_) { @cursor.room = @found.sheet.rooms.size - 1 }
+  if at is none and entry is :case(_) { @cursor.case = @found.sheet.cases.size - 1 }
+}
+
+pub fn App.remove(edit self, target: Target) {
+  var sheet = @found.sheet
+  name = edits.entry_at(sheet, target).name()
+  edits.remove(edit sheet, target)
+  remaining = Assessment.of(sheet) catch _ { panic("a removal leaves no dangling reference") }
+  @commit(Frozen.of(remaining))
+  extent = if target.kind is :room { ", with its hoods and doors" } else { "" }
+  @notice = "Removed {target.kind.name} {name}{extent}. Press u to undo."
 }

@@ -76,7 +76,11 @@ pub fn Form.new(sheet: Worksheet, original: Entry, at: Size?) -> Form {
     :door(door) => [
       place_field("From", door.from, sheet),
       place_field("To", door.to, sheet),
-      choice_field("Air must go", ["that way", "either way"], if door.is_required { 0 } else { 1 }),
+      choice_field(
+        "Air must go",
+        ["From → To", "either way"],
+        if door.is_required { 0 } else { 1 },
+      ),
       amount_field("Leakage (L/s per Pa)", door.leakage, is_new),
     ]
     :case(case) => [choice_field("Hoods by default", ["closed", "open"], Int(case.other_hoods))]

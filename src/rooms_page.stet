@@ -1,9 +1,10 @@
 // The room-by-room form: a list of rooms, and the selected one's air, hoods and doors.
 import extra/term_ui as ui
 import ./app { App }
+import ./edits { Target }
 import ./widgets { Row, name_column, number_column, positions_where, row_table, verdict_style }
 import ./wording { amount, solved, thousandths }
-import ./worksheet { Room }
+import ./worksheet { Door, Hood, Place, Room }
 
 pub fn show(edit app: App) {
   ui.row(height: :fill, () => {
@@ -15,6 +16,31 @@ pub fn show(edit app: App) {
       door_panel(edit app, room)
     })
   })
+
+  adding_keys(edit app)
+}
+
+fn adding_keys(edit app: App) {
+  if ui.is_pressed(:char('r')) {
+    app.start_adding(:room(Room { name: "", supply: 0, exhaust: 0 }))
+  }
+
+  room = app.found.sheet.rooms.get(app.cursor.room) else return
+  if ui.is_pressed(:char('h')) {
+    app.start_adding(:hood(Hood { name: "", room: room.name, open_flow: 0, closed_flow: 0 }))
+  }
+
+  if ui.is_pressed(:char('d')) {
+    // The first room is usually the corridor.
+    from: Place = if app.cursor.room == 0 { :outside } else { app.found.sheet.rooms[0].place() }
+    app.start_adding(:door(Door {
+      name: "",
+      from,
+      to: room.place(),
+      leakage: 0,
+      is_required: true,
+    }))
+  }
 }
 
 fn welcome() {
@@ -31,6 +57,9 @@ fn room_list(edit app: App) {
     columns = [name_column("  Room"), number_column("Pa")]
     count = app.found.sheet.rooms.size
     app.cursor.room = row_table("rooms", columns, count, app.cursor.room, at => room_row(app, at))
+    if count > 0 {
+      widgets.record_keys(edit app, Target { kind: :room, at: app.cursor.room })
+    }
   })
 }
 
@@ -57,7 +86,23 @@ fn air_panel(app: App, room: Room) {
     } else if app.pressures()?.at(room.place()) is some(pressure) {
       ui.text("Pressure {pressure.signed_text()} Pa against outside")
     }
+
+    if twin_doors(sheet.doors, room.place()) is some((first, second)) {
+      ui.text("{first} and {second} join the same places. Both count.", style: widgets.doubtful)
+    }
   })
+}
+
+// Names two of this place's doors that lead to the same side, in case one was entered twice.
+fn twin_doors(doors: [Door], place: Place) -> (Text, Text)? {
+  var door_to = Map<Place, Text>()
+  for door in doors {
+    if not door.touches(place) { continue }
+    if door_to.get(door.other_side(place)) is some(first) { return (first, door.name) }
+    door_to[door.other_side(place)] = door.name
+  }
+
+  none
 }
 
 fn hood_panel(edit app: App, room: Room) {
@@ -74,6 +119,10 @@ fn hood_panel(edit app: App, room: Room) {
       sash = app.found.sheet.cases.get(app.cursor.case)?.sash(hood).name else ""
       Row { cells: [hood.name, amount(hood.open_flow), amount(hood.closed_flow), sash] }
     })
+
+    if hoods.get(app.cursor.room_hood) is some(at) {
+      widgets.record_keys(edit app, Target { kind: :hood, at })
+    }
   })
 }
 
@@ -90,6 +139,10 @@ fn door_panel(edit app: App, room: Room) {
     app.cursor.room_door = row_table("doors", columns, doors.size, app.cursor.room_door, row => {
       door_row(app, room, doors[row])
     })
+
+    if doors.get(app.cursor.room_door) is some(at) {
+      widgets.record_keys(edit app, Target { kind: :door, at })
+    }
   })
 }
 

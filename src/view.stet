@@ -1,11 +1,17 @@
 // The frame around the pages, and the keys that work on all of them.
 import extra/term_ui as ui
 import ./app { App }
+import ./form_dialog
 import ./rooms_page
 import ./widgets
 
 // This runs several times for each key, so the state may only change inside a handler.
 pub fn show(edit app: App) {
+  ui.intercept_keys(_ => {
+    app.notice.clear()
+    false
+  })
+
   ui.row(gap: 2, () => {
     case = app.found.sheet.cases.get(app.cursor.case)?.name else "none listed"
     ui.label("Case: {case}", align: :right, width: :fill)
@@ -14,7 +20,11 @@ pub fn show(edit app: App) {
   ui.text(app.found.summary(), style: widgets.outcome_style(app.found.value))
   rooms_page.show(edit app)
 
-  if ui.is_pressed(:char('c'), help: "next case") { app.next_case() }
-  if ui.is_pressed(:char('q'), help: "quit") { ui.quit() }
-  ui.key_help()
+  if ui.is_pressed(:char('c')) { app.next_case() }
+  if ui.is_pressed(:char('u')) { app.undo() }
+  if ui.is_pressed(:char('q')) { ui.quit() }
+  if not app.notice.is_empty() { ui.text(app.notice, style: widgets.doubtful) }
+  widgets.key_hints("r add room, h add hood, d add door, Enter edit, x remove")
+  widgets.key_hints("Tab next list, c next case, u undo, q quit")
+  form_dialog.show(edit app)
 }

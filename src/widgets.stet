@@ -1,7 +1,9 @@
 // Pieces that several pages draw.
 import extra/term_ui as ui
-import extra/tui { Style }
+import extra/tui { Run, Style }
+import ./app { App }
 import ./assessment { Assessment }
+import ./edits { Target }
 import ./verdict { Verdict }
 
 pub const good = Style { color: :green }
@@ -22,6 +24,19 @@ pub fn outcome_style(found: Assessment) -> Style {
     :failure => bad
     :incomplete => doubtful
   }
+}
+
+// Shows hints such as "x remove, q quit". Unlike `ui.key_help`, a line stays the same as the focus
+// moves, and can name the widgets' own keys.
+pub fn key_hints(hints: Str) {
+  var runs = List<Run>()
+  for hint in hints.split_text(", ") {
+    (key, some(action)) = hint.cut(' ') else panic("a hint has a key and an action")
+    runs.push(Run { text: key, style: Style { bold: true } })
+    runs.push(Run { text: " {action}  ", style: muted })
+  }
+
+  ui.styled_text(runs)
 }
 
 pub fn name_column(title: Str) -> ui.TableColumn { ui.TableColumn { title } }
@@ -46,6 +61,12 @@ pub fn row_table(
     row = row_at(at)
     ui.label(row.cells[column], style: row.style, align: columns[column].align)
   })
+}
+
+// The keys for the selected record. Call it inside the panel that lists the record.
+pub fn record_keys(edit app: App, target: Target) {
+  if ui.is_pressed(:enter) { app.start_revising(target) }
+  if ui.is_pressed(:char('x')) { app.remove(target) }
 }
 
 pub fn positions_where<T>(items: [T], is_wanted: fn(T) -> Bool) -> List<Size> {

@@ -1,0 +1,51 @@
+import ./samples { wing }
+import ./screen { Screen, clear, down, escape, right }
+import ./worksheet { Door, Hood, Room, Worksheet }
+
+test "a corridor and a laboratory are entered from nothing" {
+  var screen = Screen.new(Worksheet.new())
+  screen.press("rHall\r300\r0\r")
+  screen.press("dEntry\r\r\r{right}\r50\r")
+  expect screen.press("rLab\r100\r80\r").contains("1 room has no path to outside")
+  screen.press("hFH\r200\r50\r")
+  expect screen.press("dD1\r\r\r\r12.5\r").contains("PASS: 1 of 1 doors pass in 2 cases")
+
+  sheet = screen.app.found.sheet
+  expect sheet.rooms[1] == Room { name: "Lab", supply: 100, exhaust: 80 }
+  expect sheet.hoods == [Hood { name: "FH", room: "Lab", open_flow: 200, closed_flow: 50 }]
+  expect sheet.doors == [
+    Door { name: "Entry", from: :outside, to: :room("Hall"), leakage: 50, is_required: false },
+    Door { name: "D1", from: :room("Hall"), to: :room("Lab"), leakage: 12.5, is_required: true },
+  ]
+}
+
+test "a mistake stays in the form to be mended, and changes nothing" {
+  var screen = Screen.new(wing())
+  expect screen.press("rstore\r1\r-1\r").contains("Exhaust (L/s) needs a number of 0 or more")
+  expect screen.press("{clear}1\r").contains("There's already a room named store.")
+  expect not screen.press(escape).contains("New room")
+  expect screen.app.found.sheet == wing()
+}
+
+test "a door that's revised from one side changes on the other" {
+  var screen = Screen.new(wing())
+  screen.press("\t\t{down}\r\t\t\t\t{clear}10\r")
+  expect screen.press("\t{down}").contains("D-101 from Corridor 10 -30.00")
+}
+
+test "a second door between the same rooms is pointed out" {
+  var screen = Screen.new(wing())
+  shown = screen.press("dD-9\rbio\rcor\r\r5\r")
+  expect shown.contains("D-102 and D-9 join the same places. Both count.")
+}
+
+test "x removes the selected record, and u brings it back" {
+  var screen = Screen.new(wing())
+  expect screen.press("{down}{down}\tx").contains("Removed hood FH-3.")
+  expect screen.press("\tx").contains("Removed door D-102.")
+  expect screen.press("\tx").contains("Removed room Biology, with its hoods and doors.")
+  screen.press("uuu")
+  expect screen.app.found.sheet == wing()
+  expect screen.press("u").contains("nothing to undo")
+  expect not screen.press(down).contains("nothing to undo")
+}
