@@ -11,11 +11,14 @@ pub data Cursor { room: Size = 0, room_hood: Size = 0, room_door: Size = 0, case
 // The state is copied at every key, so its large parts are Frozen.
 pub type App {
   pub readonly found: Frozen<Assessment>,
+  // Counts the changes to the worksheet.
+  pub readonly revision: Int = 0,
   past: List<Frozen<Worksheet>> = [],
   pub cursor: Cursor = Cursor {},
   pub form: Form? = none,
   // What the last key did, if that isn't plain to see.
   pub notice: Text = "",
+  pub save_error: Text? = none,
 }
 
 pub fn App.new(take sheet: Worksheet) -> App { App { found: Frozen.of(Assessment.of(sheet)) } }
@@ -30,11 +33,13 @@ pub fn App.next_case(edit self) {
 // Every change to the worksheet comes through here.
 fn App.adopt(edit self, take next: Frozen<Assessment>) {
   @found = next
+  @revision += 1
   if @cursor.case >= @found.cases.size { @cursor.case = max(@found.cases.size - 1, 0) }
 }
 
 fn App.commit(edit self, take next: Frozen<Assessment>) {
-  if next.sheet != @found.sheet { @past.push(Frozen.of(@found.sheet)) }
+  if next.sheet == @found.sheet { return }
+  @past.push(Frozen.of(@found.sheet))
   @adopt(next)
 }
 

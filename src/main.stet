@@ -1,28 +1,70 @@
-// airflow FILE
+// airflow FILE [--report REPORT]
 //
 // A room-by-room ventilation worksheet, which tests the way that air crosses each door.
 import cli
 import io
 import screen_io { ScreenIo }
+import system
 import terminal
 import extra/term_ui as ui
 import ./app { App }
-import ./storage
+import ./report
+import ./storage { WorksheetFile }
 import ./view
 
-// Edits the laboratory airflow worksheet in FILE, which is made if it's missing.
-data Options { file: cli.File }
+// Edits the laboratory airflow worksheet in FILE, and saves each change there.
+data Options {
+  file: cli.File,
+  report: cli.File?,  // where to save the report (by default, ./NAME-report.txt for NAME.json)
+}
 
-Options is cli.Cli { file as "FILE" }
+Options is cli.Cli { file as "FILE", report as "--report REPORT" }
 
 // How long the program has to finish after a signal such as SIGTERM.
 const time_to_stop = 5s
+const retry_interval = 2s
+
+type State { app: App, file: WorksheetFile, saved_revision: Int = 0 }
+
+fn report_path(options: Options) -> Path {
+  if options.report is some(chosen) { return chosen.path() }
+  name = options.file.text().split('/').last() else panic("a split has a last part")
+  "./{name.trim_suffix(".json")}-report.txt"
+}
+
+fn save_changes(edit state: State) {
+  if state.saved_revision == state.app.revision { return }
+  state.file.save(state.app.found.sheet)
+  state.saved_revision = state.app.revision
+}
+
+// The work goes on after a failure, and the save is tried again.
+fn autosave(edit state: State) {
+  has_changed = ui.has_changed("revision", "{state.app.revision}")
+  is_retry = state.app.save_error is not none and ui.every("retry", retry_interval)
+  if has_changed or is_retry {
+    state.app.save_error = none
+    save_changes(edit state) catch e { state.app.save_error = "{e}" }
+  }
+}
+
+fn save_report(edit state: State, path: Path) {
+  storage.save_report(path, report.text(state.app.found.value), state.file) catch e {
+    state.app.notice = "The report wasn't saved: {e.reason}"
+    return
+  }
+
+  state.app.notice = "Saved the report as {path.display()}"
+}
 
 // Takes over the terminal, runs the view until it ends, and then puts the terminal back.
-fn run_on_screen(edit app: App) -> ui.Ending {
+fn run_on_screen(edit state: State, report_file: Path) -> ui.Ending {
   (ending, received) = terminal.full_screen(time_to_stop, screen => with ScreenIo = screen.io() {
-    ui.run(edit app, (edit draft, edit provider) => with ui.View = edit provider {
-      view.show(edit draft)
+    options = ui.Options { uses_alt: false }
+    ui.run(edit state, options, (edit draft, edit provider) => with ui.View = edit provider {
+      view.show(edit draft.app)
+      if ui.is_pressed(:char('s')) { save_report(edit draft, report_file) }
+      autosave(edit draft)
     })
   })
 
@@ -33,18 +75,25 @@ fn run_on_screen(edit app: App) -> ui.Ending {
 
 fn main() -> u8 {
   options = cli.read<Options>("airflow") catch e { return cli.report(e) }
-  sheet = storage.load(options.file.path()) catch e {
-    io.print_error("airflow: {e.reason}")
-    return 1
+  (file, sheet) = storage.open(options.file.path()) catch e {
+    return io.report(1, "airflow: {system.unquoted_line(e.reason)}")
   }
 
-  var app = App.new(sheet) catch _ { panic("a worksheet is checked as it's loaded") }
-  ending = run_on_screen(edit app) catch e {
-    return io.report(1, "airflow: can't use the terminal: {e}")
+  opened = App.new(sheet) catch _ { panic("a worksheet is checked as it's read") }
+  var state = State { app: opened, file }
+  code: u8 = {
+    match run_on_screen(edit state, report_path(options)) {
+      :quit => 0
+      :interrupted => 130  // as a shell reports Ctrl-C
+    }
+  } catch e {
+    io.report(1, "airflow: can't use the terminal: {e}")
   }
 
-  match ending {
-    :quit => 0
-    :interrupted => 130  // as a shell reports Ctrl-C
+  save_changes(edit state) catch e {
+    Console.print(state.app.found.sheet.to_json())
+    return io.report(1, "airflow: can't save the worksheet, so it's printed above: {e}")
   }
+
+  code
 }

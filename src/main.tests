@@ -2,6 +2,9 @@
 import sockets { FakeSignals }
 import system { FakeDisk, FakeEnv, FakeLog, FakeStdin, FakeStdout }
 import unix { FakeTerminal }
+import ./assessment { Assessment }
+import ./samples { wing_json }
+import ./worksheet { Worksheet }
 
 with Env = FakeEnv { vars: Map(), arguments: ["wing.json"] },
   Fs, Disk, FileInfo, FileControl = FakeDisk.new(),
@@ -42,4 +45,34 @@ test "a file that isn't a worksheet is reported and left alone" {
   Fs.files["wing.json"] = copy contents.bytes
   Stdin.after(1s, "q")
   expect main() == 1 and Fs.files["wing.json"] == contents.bytes
+}
+
+test "the report is of the worksheet as it stands" {
+  run_as_written()
+  Fs.files["wing.json"] = copy wing_json
+  Stdin.after(1s, "rOffice\r10\r5\rsq")
+  expect main() == 0
+
+  saved = Worksheet.from_json(Fs.files["wing.json"])
+  expect saved.rooms[4].name == "Office"
+  expect Fs.files["wing-report.txt"] == report.text(Assessment.of(saved)).bytes
+}
+
+test "the report never replaces the worksheet" {
+  run_as_written()
+  Env.arguments = ["wing.json", "--report", each("wing.json", "./wing.json")]
+  Fs.files["wing.json"] = copy wing_json
+  Stdin.after(1s, "s")
+  Stdin.after(2s, "q")
+  expect main() == 0 and Fs.files["wing.json"] == wing_json
+  expect Stdout.out.contains("it would replace the worksheet")
+}
+
+test "work that can't be saved is flagged at once, and printed at the end" {
+  run_as_written()
+  Fs.free_bytes = 0
+  Stdin.after(1s, "rOffice\r10\r5\r")
+  Stdin.after(2s, "q")
+  expect main() == 1
+  expect Stdout.out.contains("Not saved") and Stdout.out.contains(`"name": "Office"`)
 }

@@ -23,8 +23,9 @@ pub fn show(edit app: App) {
   if ui.is_pressed(:char('c')) { app.next_case() }
   if ui.is_pressed(:char('u')) { app.undo() }
   if ui.is_pressed(:char('q')) { ui.quit() }
+  if app.save_error is some(reason) { ui.text("Not saved: {reason}", style: widgets.bad) }
   if not app.notice.is_empty() { ui.text(app.notice, style: widgets.doubtful) }
   widgets.key_hints("r add room, h add hood, d add door, Enter edit, x remove")
-  widgets.key_hints("Tab next list, c next case, u undo, q quit")
+  widgets.key_hints("Tab next list, c next case, u undo, s save report, q quit")
   form_dialog.show(edit app)
 }

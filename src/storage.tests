@@ -1,0 +1,55 @@
+import sim
+import system { FakeDisk }
+import tasks
+import ./samples { wing, wing_json }
+
+with Fs, Disk, FileInfo, FileControl = FakeDisk.new()
+
+fn wing_with_supply(supply: worksheet.Amount) -> Worksheet {
+  var sheet = wing()
+  sheet.rooms[0].supply = supply
+  sheet
+}
+
+fn holds(sheet: Worksheet) -> Bool { Fs.files["wing.json"] == sheet.to_json().bytes }
+
+test "a file that someone else has changed is left alone" {
+  var file = open("wing.json").0
+  file.save(wing())
+  Fs.files["wing.json"] = copy "theirs".bytes
+  expect file.save(wing_with_supply(1)) fails io.Error { reason: :changed, .. }
+  expect Fs.files["wing.json"] == "theirs"
+}
+
+fn try_saving(take file: WorksheetFile, sheet: Worksheet) -> Bool {
+  file.save(sheet) catch _ { return false }
+  true
+}
+
+test "when two copies save at once, one wins and the other is told" {
+  Fs.files["wing.json"] = copy wing_json
+  file = open("wing.json").0
+  sheets = [wing_with_supply(1), wing_with_supply(2)]
+  was_saved = tasks.map(sheets, sheet => try_saving(file, sheet))
+  expect was_saved.count(saved => saved) == 1
+  expect was_saved == sheets.map(sheet => holds(sheet))
+}
+
+test "a crash or a power cut leaves the old worksheet or the new one" {
+  io.save("wing.json", wing().to_json())
+  file = open("wing.json").0
+  was_saved = simulate(() => sim.with_crashes(() => try_saving(file, wing_with_supply(1))))
+  Disk.restart(Sim.below(9))
+  expect holds(wing_with_supply(1)) or (not was_saved and holds(wing()))
+}
+
+test "a save that failed partway isn't taken for someone else's change" {
+  io.save("wing.json", wing().to_json())
+  var file = open("wing.json").0
+  simulate(() => {
+    file.save(wing_with_supply(1)) catch _ {}
+  })
+
+  file.save(wing_with_supply(2))
+  expect holds(wing_with_supply(2))
+}
