@@ -5,8 +5,16 @@ import ./form { BadAmount, Form }
 import ./pressures { Pressures }
 import ./worksheet { Problem, Worksheet }
 
-// The selected row of each list.
-pub data Cursor { room: Size = 0, room_hood: Size = 0, room_door: Size = 0, case: Size = 0 }
+// The page that's showing, and the selected row of each list.
+pub data Cursor {
+  page: Size = 0,
+  room: Size = 0,
+  room_hood: Size = 0,
+  room_door: Size = 0,
+  case: Size = 0,
+  hood: Size = 0,
+  door: Size = 0,
+}
 
 // The state is copied at every key, so its large parts are Frozen.
 pub type App {
@@ -21,7 +29,13 @@ pub type App {
   pub save_error: Text? = none,
 }
 
-pub fn App.new(take sheet: Worksheet) -> App { App { found: Frozen.of(Assessment.of(sheet)) } }
+fn assess_valid(take sheet: Worksheet) -> Frozen<Assessment> {
+  found = Assessment.of(sheet) catch _ { panic("only a form can make a worksheet invalid") }
+  Frozen.of(found)
+}
+
+// The worksheet has to have passed its `check`.
+pub fn App.new(take sheet: Worksheet) -> App { App { found: assess_valid(sheet) } }
 
 // The pressures in the selected case, or none if there are no cases.
 pub fn App.pressures(self) -> read Pressures? { @found.cases.get(@cursor.case) }
@@ -49,8 +63,7 @@ pub fn App.undo(edit self) {
     return
   }
 
-  restored = Assessment.of(earlier.into_owned()) catch _ { panic("it was valid before") }
-  @adopt(Frozen.of(restored))
+  @adopt(assess_valid(earlier.into_owned()))
   @notice = "Undid the last change."
 }
 
@@ -94,8 +107,13 @@ pub fn App.remove(edit self, target: Target) {
   var sheet = @found.sheet
   name = edits.entry_at(sheet, target).name()
   edits.remove(edit sheet, target)
-  remaining = Assessment.of(sheet) catch _ { panic("a removal leaves no dangling reference") }
-  @commit(Frozen.of(remaining))
+  @commit(assess_valid(sheet))
   extent = if target.kind is :room { ", with its hoods and doors" } else { "" }
   @notice = "Removed {target.kind.name} {name}{extent}. Press u to undo."
+}
+
+pub fn App.toggle_hood(edit self, case: Size, hood: Size) {
+  var sheet = @found.sheet
+  edits.toggle_hood(edit sheet.cases[case], sheet.hoods[hood])
+  @commit(assess_valid(sheet))
 }

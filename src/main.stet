@@ -79,8 +79,7 @@ fn main() -> u8 {
     return io.report(1, "airflow: {system.unquoted_line(e.reason)}")
   }
 
-  opened = App.new(sheet) catch _ { panic("a worksheet is checked as it's read") }
-  var state = State { app: opened, file }
+  var state = State { app: App.new(sheet), file }
   code: u8 = {
     match run_on_screen(edit state, report_path(options)) {
       :quit => 0

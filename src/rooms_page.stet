@@ -6,11 +6,20 @@ import ./widgets { Row, name_column, number_column, positions_where, row_table, 
 import ./wording { amount, solved, thousandths }
 import ./worksheet { Door, Hood, Place, Room }
 
+const welcome = """
+  Press r to add each room, starting with a corridor.
+
+  Then h adds a hood to the selected room, and d adds a door into it.
+
+  Every room needs a chain of leaky doors to Outside.
+  """
+
 pub fn show(edit app: App) {
   ui.row(height: :fill, () => {
     room_list(edit app)
     ui.column(width: :fill, () => {
-      room = app.found.sheet.rooms.get(app.cursor.room) else return welcome()
+      room = app.found.sheet.rooms.get(app.cursor.room)
+        else return widgets.empty_panel("Getting started", welcome)
       air_panel(app, room)
       hood_panel(edit app, room)
       door_panel(edit app, room)
@@ -41,15 +50,6 @@ fn adding_keys(edit app: App) {
       is_required: true,
     }))
   }
-}
-
-fn welcome() {
-  ui.panel("Getting started", height: :fill, gap: 1, padding: (1, 1), () => {
-    ui.text(
-      "Press r to add each room, starting with a corridor. Then h adds a hood to the selected room, and d adds a door into it."
-    )
-    ui.text("Every room needs a chain of leaky doors to Outside.")
-  })
 }
 
 fn room_list(edit app: App) {

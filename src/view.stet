@@ -1,9 +1,15 @@
 // The frame around the pages, and the keys that work on all of them.
 import extra/term_ui as ui
 import ./app { App }
+import ./cases_page
 import ./form_dialog
 import ./rooms_page
 import ./widgets
+
+table Page | key: Char | title: Str | hints: Str {
+  rooms    | '1'       | "1 Rooms"  | "r add room, h add hood, d add door, Enter edit, x remove"
+  cases    | '2'       | "2 Cases"  | "a add case, Space open or close hood, Enter edit, x remove"
+}
 
 // This runs several times for each key, so the state may only change inside a handler.
 pub fn show(edit app: App) {
@@ -13,19 +19,29 @@ pub fn show(edit app: App) {
   })
 
   ui.row(gap: 2, () => {
+    ui.tabs("pages", Page.all.map(page => page.title), edit app.cursor.page, takes_focus: false)
     case = app.found.sheet.cases.get(app.cursor.case)?.name else "none listed"
     ui.label("Case: {case}", align: :right, width: :fill)
   })
 
   ui.text(app.found.summary(), style: widgets.outcome_style(app.found.value))
-  rooms_page.show(edit app)
+
+  for page in Page.all {
+    if ui.is_pressed(:char(page.key)) { app.cursor.page = Int(page) }
+  }
+
+  page = Page.all[app.cursor.page]
+  match page {
+    :rooms => rooms_page.show(edit app)
+    :cases => cases_page.show(edit app)
+  }
 
   if ui.is_pressed(:char('c')) { app.next_case() }
   if ui.is_pressed(:char('u')) { app.undo() }
   if ui.is_pressed(:char('q')) { ui.quit() }
   if app.save_error is some(reason) { ui.text("Not saved: {reason}", style: widgets.bad) }
   if not app.notice.is_empty() { ui.text(app.notice, style: widgets.doubtful) }
-  widgets.key_hints("r add room, h add hood, d add door, Enter edit, x remove")
+  widgets.key_hints(page.hints)
   widgets.key_hints("Tab next list, c next case, u undo, s save report, q quit")
   form_dialog.show(edit app)
 }

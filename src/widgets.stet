@@ -5,6 +5,7 @@ import ./app { App }
 import ./assessment { Assessment }
 import ./edits { Target }
 import ./verdict { Verdict }
+import ./wording { destination, solved }
 
 pub const good = Style { color: :green }
 pub const bad = Style { color: :red, bold: true }
@@ -61,6 +62,29 @@ pub fn row_table(
     row = row_at(at)
     ui.label(row.cells[column], style: row.style, align: columns[column].align)
   })
+}
+
+pub fn crossing_columns(first_title: Str) -> [ui.TableColumn; 4] {
+  [
+    name_column(first_title),
+    name_column("Air goes to"),
+    number_column("L/s"),
+    number_column("Result"),
+  ]
+}
+
+// How air crosses one door in one case.
+pub fn crossing_row(title: Str, found: Assessment, door: Size, case: Size) -> Row {
+  flow = found.cases[case].flow(found.sheet.doors[door])
+  in_case = found.verdict_in(door, case)
+  Row {
+    cells: [title, destination(found.sheet.doors[door], flow), solved(flow), in_case.label_in_case],
+    style: verdict_style(in_case),
+  }
+}
+
+pub fn empty_panel(title: Str, advice: Str) {
+  ui.panel(title, height: :fill, padding: (1, 1), () => ui.text(advice))
 }
 
 // The keys for the selected record. Call it inside the panel that lists the record.

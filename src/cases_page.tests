@@ -1,0 +1,28 @@
+import ./samples { wing }
+import ./screen { Screen, down, right }
+
+test "opening a hood turns a door's air round" {
+  var screen = Screen.new(wing())
+  before = screen.press("2")
+  expect before.contains("! All closed") and not before.contains("! All open")
+  expect before.contains("D-101 Corridor -30.00 REVERSED")
+
+  after = screen.press("\t{down} ")
+  expect after.contains("FH-2 Chemistry open 200") and after.contains("D-101 Chemistry +110.00 ok")
+  expect after.contains("2 of 2 doors pass")
+  screen.press(" ")
+  expect screen.app.found.sheet == wing()
+}
+
+test "a new case is selected and tested" {
+  var screen = Screen.new(wing())
+  shown = screen.press("2aPurge\t{right}\r")
+  expect shown.contains("Case: Purge") and shown.contains("in 4 cases")
+  expect shown.contains("FH-3 Biology open 150")
+}
+
+test "no door passes once the last case is removed" {
+  var screen = Screen.new(wing())
+  expect screen.press("2{down}{down}xxx").contains("FAIL: 0 of 2 doors pass in 0 cases")
+  expect screen.press("1c").contains("unknown UNTESTED")
+}
