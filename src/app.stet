@@ -3,6 +3,7 @@ import ./assessment { Assessment }
 import ./edits { Entry, Target }
 import ./form { BadAmount, Form }
 import ./pressures { Pressures }
+import ./report
 import ./worksheet { Problem, Worksheet }
 
 // The page that's showing, and the selected row of each list.
@@ -22,11 +23,18 @@ pub type App {
   // Counts the changes to the worksheet.
   pub readonly revision: Int = 0,
   past: List<Frozen<Worksheet>> = [],
+  // The report is only written once it's looked at.
+  cached_report: Frozen<List<Text>>? = none,
   pub cursor: Cursor = Cursor {},
   pub form: Form? = none,
   // What the last key did, if that isn't plain to see.
   pub notice: Text = "",
   pub save_error: Text? = none,
+}
+  claim if @cached_report is some(lines) { lines.value == lines_of_report(@found.value) }
+
+fn lines_of_report(found: Assessment) -> List<Text> {
+  report.text(found).lines().map(line => copy line)
 }
 
 fn assess_valid(take sheet: Worksheet) -> Frozen<Assessment> {
@@ -40,6 +48,12 @@ pub fn App.new(take sheet: Worksheet) -> App { App { found: assess_valid(sheet) 
 // The pressures in the selected case, or none if there are no cases.
 pub fn App.pressures(self) -> read Pressures? { @found.cases.get(@cursor.case) }
 
+pub fn App.report_lines(edit self) -> Frozen<List<Text>> {
+  lines = @cached_report else Frozen.of(lines_of_report(@found.value))
+  @cached_report = lines
+  lines
+}
+
 pub fn App.next_case(edit self) {
   if not @found.cases.is_empty() { @cursor.case = (@cursor.case + 1) % @found.cases.size }
 }
@@ -48,6 +62,7 @@ pub fn App.next_case(edit self) {
 fn App.adopt(edit self, take next: Frozen<Assessment>) {
   @found = next
   @revision += 1
+  @cached_report = none
   if @cursor.case >= @found.cases.size { @cursor.case = max(@found.cases.size - 1, 0) }
 }
 

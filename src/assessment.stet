@@ -1,7 +1,8 @@
 // A worksheet together with its results, so that neither can change without the other.
+import ./fraction { Fraction }
 import ./leak_paths { vented_places }
 import ./pressures { Pressures }
-import ./verdict { Verdict, judge }
+import ./verdict { Verdict, judge, weakest_case }
 import ./worksheet { Room, Worksheet }
 
 pub type Assessment {
@@ -44,6 +45,12 @@ pub fn Assessment.of(take sheet: Worksheet) -> Assessment {
 // The door's verdict if this were the only case.
 pub fn Assessment.verdict_in(self, door: Size, case: Size) -> Verdict {
   judge(@sheet.doors[door], @cases[case..case + 1])
+}
+
+// The door's flow in its weakest case.
+pub fn Assessment.least_flow(self, door: Size) -> Fraction? {
+  weakest = try weakest_case(@sheet.doors[door], @cases)
+  @cases[weakest].flow(@sheet.doors[door])
 }
 
 pub fn Assessment.is_failing(self, door: Size) -> Bool {

@@ -2,6 +2,7 @@
 import extra/term_ui as ui
 import ./app { App }
 import ./cases_page
+import ./doors_page
 import ./form_dialog
 import ./rooms_page
 import ./widgets
@@ -9,6 +10,16 @@ import ./widgets
 table Page | key: Char | title: Str | hints: Str {
   rooms    | '1'       | "1 Rooms"  | "r add room, h add hood, d add door, Enter edit, x remove"
   cases    | '2'       | "2 Cases"  | "a add case, Space open or close hood, Enter edit, x remove"
+  doors    | '3'       | "3 Doors"  | "↑↓ select, Enter edit, x remove"
+  report   | '4'       | "4 Report" | "↑↓ scroll, PgUp/PgDn page"
+}
+
+fn report_page(lines: [Text]) {
+  ui.panel(
+    "Report",
+    height: :fill,
+    () => ui.scroll_list("report", lines.size, at => ui.text(lines[at])),
+  )
 }
 
 // This runs several times for each key, so the state may only change inside a handler.
@@ -34,6 +45,8 @@ pub fn show(edit app: App) {
   match page {
     :rooms => rooms_page.show(edit app)
     :cases => cases_page.show(edit app)
+    :doors => doors_page.show(edit app)
+    :report => report_page(app.report_lines().value)
   }
 
   if ui.is_pressed(:char('c')) { app.next_case() }

@@ -1,0 +1,55 @@
+// Every door's verdict, and the selected door's flow in each case.
+import extra/term_ui as ui
+import ./app { App }
+import ./assessment { Assessment }
+import ./edits { Target }
+import ./widgets { Row, name_column, number_column, row_table, verdict_style }
+import ./wording { amount, required_way, solved }
+
+pub fn show(edit app: App) {
+  count = app.found.sheet.doors.size
+  if count == 0 {
+    return widgets.empty_panel("No doors", "Press 1 for the rooms, and then d to add a door.")
+  }
+
+  columns = [
+    name_column("Door"),
+    ui.TableColumn { title: "Required way", width: :weighted(2) },
+    number_column("Leakage"),
+    number_column("Least L/s"),
+    number_column("Result"),
+  ]
+  ui.panel("Doors over all cases", height: :weighted(3), () => {
+    app.cursor.door = row_table("all doors", columns, count, app.cursor.door, at => {
+      door_row(app.found.value, at)
+    })
+
+    widgets.record_keys(edit app, Target { kind: :door, at: app.cursor.door })
+  })
+
+  case_panel(edit app)
+}
+
+fn door_row(found: Assessment, at: Size) -> Row {
+  door = found.sheet.doors[at]
+  verdict = found.verdicts[at]
+  least = solved(found.least_flow(at))
+  Row {
+    cells: [door.name, required_way(door), amount(door.leakage), least, verdict.label],
+    style: verdict_style(verdict),
+  }
+}
+
+fn case_panel(edit app: App) {
+  columns = widgets.crossing_columns("Case")
+  count = app.found.cases.size
+  ui.panel(
+    "{app.found.sheet.doors[app.cursor.door].name} in each case",
+    height: :weighted(2),
+    () => {
+      app.cursor.case = row_table("door cases", columns, count, app.cursor.case, at => {
+        widgets.crossing_row(app.found.sheet.cases[at].name, app.found.value, app.cursor.door, at)
+      })
+    },
+  )
+}
