@@ -3,8 +3,9 @@ import ./assessment { Assessment }
 import ./edits { Entry, Target }
 import ./form { BadAmount, Form }
 import ./pressures { Pressures }
+import ./preview { Preview }
 import ./report
-import ./worksheet { Problem, Worksheet }
+import ./worksheet { Amount, Problem, Worksheet }
 
 // The page that's showing, and the selected row of each list.
 pub data Cursor {
@@ -15,6 +16,7 @@ pub data Cursor {
   case: Size = 0,
   hood: Size = 0,
   door: Size = 0,
+  preview_row: Size = 0,
 }
 
 // The state is copied at every key, so its large parts are Frozen.
@@ -25,12 +27,15 @@ pub type App {
   past: List<Frozen<Worksheet>> = [],
   // The report is only written once it's looked at.
   cached_report: Frozen<List<Text>>? = none,
+  pub readonly preview: Preview? = none,
+  pub typed_supply: Text = "",
   pub cursor: Cursor = Cursor {},
   pub form: Form? = none,
   // What the last key did, if that isn't plain to see.
   pub notice: Text = "",
   pub save_error: Text? = none,
 }
+  claim if @preview is some(shown) { shown.only_changes_supply_of(@found.sheet) }
   claim if @cached_report is some(lines) { lines.value == lines_of_report(@found.value) }
 
 fn lines_of_report(found: Assessment) -> List<Text> {
@@ -63,6 +68,7 @@ fn App.adopt(edit self, take next: Frozen<Assessment>) {
   @found = next
   @revision += 1
   @cached_report = none
+  @preview = none
   if @cursor.case >= @found.cases.size { @cursor.case = max(@found.cases.size - 1, 0) }
 }
 
@@ -131,4 +137,31 @@ pub fn App.toggle_hood(edit self, case: Size, hood: Size) {
   var sheet = @found.sheet
   edits.toggle_hood(edit sheet.cases[case], sheet.hoods[hood])
   @commit(assess_valid(sheet))
+}
+
+pub fn App.start_preview(edit self, room: Size) {
+  claim identical(@found, old @found)
+
+  @typed_supply.clear()
+  @cursor.preview_row = 0
+  @try_supply(room, @found.sheet.rooms[room].supply)
+}
+
+pub fn App.try_supply(edit self, room: Size, supply: Amount) {
+  claim identical(self, App { ..old self, preview: @preview })
+  claim @preview is some(shown) and shown.room == room and shown.supply() == supply
+
+  @preview = Preview.new(@found.sheet, room, supply)
+}
+
+pub fn App.discard_preview(edit self) {
+  claim identical(@found, old @found)
+
+  @preview = none
+}
+
+pub fn App.apply_preview(edit self) {
+  claim if old @preview is some(shown) { shown.trial.sheet == @found.sheet }
+
+  if @preview.take() is some(shown) { @commit(shown.trial) }
 }

@@ -26,15 +26,16 @@ pub fn show(edit app: App) {
     })
   })
 
-  adding_keys(edit app)
+  page_keys(edit app)
 }
 
-fn adding_keys(edit app: App) {
+fn page_keys(edit app: App) {
   if ui.is_pressed(:char('r')) {
     app.start_adding(:room(Room { name: "", supply: 0, exhaust: 0 }))
   }
 
   room = app.found.sheet.rooms.get(app.cursor.room) else return
+  if ui.is_pressed(:char('p')) { app.start_preview(app.cursor.room) }
   if ui.is_pressed(:char('h')) {
     app.start_adding(:hood(Hood { name: "", room: room.name, open_flow: 0, closed_flow: 0 }))
   }

@@ -4,11 +4,12 @@ import ./app { App }
 import ./cases_page
 import ./doors_page
 import ./form_dialog
+import ./preview_dialog
 import ./rooms_page
 import ./widgets
 
 table Page | key: Char | title: Str | hints: Str {
-  rooms    | '1'       | "1 Rooms"  | "r add room, h add hood, d add door, Enter edit, x remove"
+  rooms    | '1'       | "1 Rooms"  | "r add room, h add hood, d add door, p preview supply, Enter edit, x remove"
   cases    | '2'       | "2 Cases"  | "a add case, Space open or close hood, Enter edit, x remove"
   doors    | '3'       | "3 Doors"  | "↑↓ select, Enter edit, x remove"
   report   | '4'       | "4 Report" | "↑↓ scroll, PgUp/PgDn page"
@@ -57,4 +58,5 @@ pub fn show(edit app: App) {
   widgets.key_hints(page.hints)
   widgets.key_hints("Tab next list, c next case, u undo, s save report, q quit")
   form_dialog.show(edit app)
+  preview_dialog.show(edit app)
 }

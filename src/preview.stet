@@ -1,0 +1,48 @@
+// What would happen if one room had another supply.
+import ./assessment { Assessment }
+import ./worksheet { Amount, Room, Worksheet }
+
+pub data Preview { room: Size, trial: Frozen<Assessment> }
+
+pub spec fn Preview.only_changes_supply_of(self, sheet: Worksheet) -> Bool {
+  tried = @trial.sheet
+  @room < sheet.rooms.size
+    and tried.rooms.size == sheet.rooms.size
+    and identical(tried, Worksheet { ..sheet, rooms: tried.rooms })
+    and tried.rooms[@room] == Room { ..sheet.rooms[@room], supply: tried.rooms[@room].supply }
+    and every at, room in sheet.rooms { at == @room or tried.rooms[at] == room }
+}
+
+pub fn Preview.new(sheet: Worksheet, room: Size, supply: Amount) -> Preview {
+  require room < sheet.rooms.size
+  claim result.room == room and result.only_changes_supply_of(sheet) and result.supply() == supply
+
+  var tried = sheet
+  tried.rooms[room].supply = supply
+  trial = Assessment.of(tried) catch _ { panic("a supply can't make a worksheet invalid") }
+  Preview { room, trial: Frozen.of(trial) }
+}
+
+pub fn Preview.supply(self) -> Amount { @trial.sheet.rooms[@room].supply }
+
+// In the order that the preview lists them.
+pub table Effect | label: Str {
+  breaks         | "BREAKS"
+  mends          | "mends"
+  still_fails    | ""
+  harmless       | ""
+}
+
+pub fn Preview.effect(self, now: Assessment, door: Size) -> Effect {
+  match (now.is_failing(door), @trial.is_failing(door)) {
+    (false, true) => :breaks
+    (true, false) => :mends
+    (true, true) => :still_fails
+    (false, false) => :harmless
+  }
+}
+
+pub fn Preview.doors_by_effect(self, now: Assessment) -> List<Size> {
+  doors = List<Size>.filled_by(now.verdicts.size, door => door)
+  doors.sorted_by(door => Int(@effect(now, door)))
+}

@@ -1,0 +1,41 @@
+import ./samples { wing }
+import ./screen { Screen, down, escape }
+
+test "a preview shows the effect of a supply, and Esc leaves the worksheet as it was" {
+  var screen = Screen.new(wing())
+  shown = screen.press("{down}p250")
+  expect shown.contains("Supply: 300 → 250 L/s")
+  expect shown.contains("Pressure in All closed: +8.90 → +5.40 Pa")
+  expect shown.contains("D-101 -30.00 REVERSED +20.00 pass mends")
+  expect not screen.press(escape).contains("Preview")
+  expect screen.app.found.sheet == wing() and screen.app.revision == 0
+}
+
+test "steps find where a door turns, Enter applies that, and u undoes it" {
+  var screen = Screen.new(wing())
+  expect screen.press("{down}p---").contains("REVERSED 0.00 NO FLOW")
+  expect screen.press("<").contains("+1.00 pass mends")
+  expect screen.press("\r").contains("Supply 269 - exhaust 150")
+  screen.press("u")
+  expect screen.app.found.sheet == wing()
+}
+
+test "a door that the change would break comes first" {
+  var screen = Screen.new(wing())
+  rows = screen.press("{down}{down}p300").lines()
+  header = rows.find_where(row => row.contains("Least L/s now")) else panic("there's a table")
+  expect rows[header + 1].contains("D-102 +60.00 pass -40.00 REVERSED BREAKS")
+}
+
+test "a supply that isn't a number can't be applied" {
+  var screen = Screen.new(wing())
+  expect screen.press("p25x\r").contains("Supply needs a number")
+  expect screen.app.found.sheet == wing()
+}
+
+test "steps stay within what a supply can be" {
+  var screen = Screen.new(wing())
+  expect screen.press("p5--").contains("400 → 0 L/s")
+  screen.press(escape)
+  expect screen.press("p9223372036854775+").contains("Supply needs a number")
+}
