@@ -73,7 +73,7 @@ fn run_on_screen(edit state: State, report_file: Path) -> ui.Ending {
   ending
 }
 
-fn main() -> u8 {
+pub fn main() -> u8 {
   options = cli.read<Options>("airflow") catch e { return cli.report(e) }
   (file, sheet) = storage.open(options.file.path()) catch e {
     return io.report(1, "airflow: {system.unquoted_line(e.reason)}")

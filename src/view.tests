@@ -1,5 +1,6 @@
 import ./samples { wing }
-import ./screen { Screen, down }
+import ./screen { Screen, clear, down, escape, right }
+import ./worksheet { Worksheet }
 
 test "the report on the screen follows each change, and its undoing" {
   var screen = Screen.new(wing())
@@ -7,4 +8,56 @@ test "the report on the screen follows each change, and its undoing" {
   expect screen.press("4").contains(finding)
   expect not screen.press("1{down.repeat(3)}x4").contains(finding)
   expect screen.press("u").contains(finding)
+}
+
+// Single keys, and whole entries, which single keys would seldom finish.
+const moves: List<Text> = [
+  "1",
+  "2",
+  "3",
+  "4",
+  "\t",
+  "\r",
+  " ",
+  "x",
+  "u",
+  "c",
+  "p",
+  "-",
+  "d",
+  down,
+  right,
+  escape,
+  clear,
+  "rA\r5\r9\r",
+  "rB\r0\r0\r",
+  "hH\r9\r1\r",
+  "dD\r\r\r\r2\r",
+  "dE\ro\r\r\r0\r",
+  "aC\r",
+  "\rz\r",
+]
+
+test "any keys leave a worksheet that can be saved, and undone to where it began" (
+  choices: [u8; 24],
+  is_new: Bool,
+) {
+  set_time_limit(120s)
+  start = if is_new { Worksheet.new() } else { wing() }
+  var screen = Screen.new(start)
+  for choice in choices { screen.press(moves[choice % moves.size]) }
+  sheet = screen.app.found.sheet
+  expect Worksheet.from_json(sheet.to_json()) == sheet
+
+  for _ in 0..screen.app.revision { screen.app.undo() }
+  expect screen.app.found.sheet == start
+}
+
+test "every page and dialog can be drawn on a tiny screen" {
+  var screen = Screen.new(wing())
+  screen.session.resize(each((1, 1), (20, 6)))
+  screen.press(each("1", "2", "3", "4", "d", "p"))
+  screen.press(escape)
+  screen.press("q")
+  expect screen.session.has_quit()
 }

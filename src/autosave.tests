@@ -1,0 +1,38 @@
+// These tests run whole copies of the program on a simulated machine.
+import extra/tui
+import server/scenarios { HostProcess, becomes_true, start_command }
+import ./main as airflow
+
+// Types the keys, and waits for the screen to show the text.
+fn press(running: HostProcess, keys: Str, expected: Str) {
+  running.type_text(keys)
+  expect becomes_true(1s, () => {
+    var pane = tui.Pane.new(80, 24, 0)
+    _ = pane.push(running.terminal_output().bytes)
+    pane.frame(0).text().contains(expected)
+  })
+}
+
+test "an entry outlives a kill, and a second copy doesn't overwrite it" with scenarios {
+  scenarios.run(airflow.main, autostart: false, () => {
+    first = start_command("wing.json", has_terminal: true)
+    second = start_command("wing.json", has_terminal: true)
+    press(second, "", "Getting started")
+    press(first, "rOffice\r10\r5\r", "! Office")
+    first.signal(:kill)
+    press(second, "rGym\r10\r5\r", "Not saved")
+    second.type_text("q")
+    expect second.wait_for_exit(1s) == 1
+    press(start_command("wing.json", has_terminal: true), "", "! Office")
+  })
+}
+
+test "a failed save is tried again" with scenarios {
+  scenarios.run(airflow.main, autostart: false, () => {
+    scenarios.main_host().edit_disk(disk => disk.free_bytes = 0)
+    running = start_command("wing.json", has_terminal: true)
+    press(running, "rOffice\r10\r5\r", "Not saved")
+    scenarios.main_host().edit_disk(disk => disk.free_bytes = 1_000_000)
+    expect becomes_true(3s, () => scenarios.read_file("wing.json")?.contains("Office") else false)
+  })
+}
