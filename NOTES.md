@@ -20,3 +20,17 @@
 5. A preview changes nothing until I apply it, and then it changes only that supply.
 6. The results on the screen and in the report are those of the worksheet as it stands.
 7. My entries aren't lost, and a file that's damaged or that someone else changed isn't overwritten.
+
+## Other rules
+- Flows and leakages are 0 or more, with up to three decimals. Anything else is refused, not rounded.
+- A door with a leakage of 0 is airtight. It isn't a path to outside, and it can't pass.
+- Doors between rooms with no path to outside get no flows, even if those rooms balance together.
+- The worksheet passes if it has a required door, all such doors pass, and every room has a path to
+  outside. If all it lacks is a required door, it's incomplete.
+- Names are unique within their kind, ignoring case. No room may be named Outside.
+- A new worksheet has the cases "All closed" and "All open".
+- A case has a default for its hoods, which covers new hoods and any that weren't switched in it.
+- Removing a room removes its hoods and doors. Undo goes back to the start of the session.
+- A failed save is shown and tried again. If it still fails at the end, the worksheet is printed as
+  JSON and the exit code is 1.
+- Saving the report replaces an earlier one of that name, but never the worksheet.
