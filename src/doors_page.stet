@@ -41,15 +41,13 @@ fn door_row(found: Assessment, at: Size) -> Row {
 }
 
 fn case_panel(edit app: App) {
+  // If the last door was just removed, the cursor is past the end until the next pass.
+  door = app.found.sheet.doors.get(app.cursor.door) else return
   columns = widgets.crossing_columns("Case")
   count = app.found.cases.size
-  ui.panel(
-    "{app.found.sheet.doors[app.cursor.door].name} in each case",
-    height: :weighted(2),
-    () => {
-      app.cursor.case = row_table("door cases", columns, count, app.cursor.case, at => {
-        widgets.crossing_row(app.found.sheet.cases[at].name, app.found.value, app.cursor.door, at)
-      })
-    },
-  )
+  ui.panel("{door.name} in each case", height: :weighted(2), () => {
+    app.cursor.case = row_table("door cases", columns, count, app.cursor.case, at => {
+      widgets.crossing_row(app.found.sheet.cases[at].name, app.found.value, app.cursor.door, at)
+    })
+  })
 }

@@ -9,3 +9,10 @@ test "each door is listed once, and the selected one in every case" {
   expect shown.contains("All closed Corridor -30.00 REVERSED")
   expect shown.contains("All open Chemistry +250.00 ok")
 }
+
+test "the last door in the list can be removed, and so can the only one" {
+  var screen = Screen.new(wing())
+  shown = screen.press("3{down}{down}x")
+  expect shown.contains("Removed door D-102.") and shown.contains("D-101 in each case")
+  expect screen.press("xx").contains("No doors")
+}

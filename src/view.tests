@@ -61,3 +61,15 @@ test "every page and dialog can be drawn on a tiny screen" {
   screen.press("q")
   expect screen.session.has_quit()
 }
+
+test "every list can be emptied from its end, and filled again by undoing" {
+  (keys, rows) =
+    each(("1", 4), ("1{down}\t", 2), ("1\t\t", 3), ("2", 3), ("2\t", 3), ("2\t\t", 3), ("3", 3))
+
+  var screen = Screen.new(wing())
+  screen.press("{keys}{down.repeat(rows)}")
+  for _ in 0..rows { expect screen.press("x").contains("Removed") }
+  expect not screen.press("x").contains("Removed")
+  screen.press("u".repeat(rows))
+  expect screen.app.found.sheet == wing()
+}
