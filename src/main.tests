@@ -68,6 +68,15 @@ test "the report never replaces the worksheet" {
   expect Stdout.out.contains("it would replace the worksheet")
 }
 
+test "the report doesn't take the place of a worksheet that has no file yet" {
+  run_as_written()
+  Env.arguments = ["wing.json", "--report", each("wing.json", "./wing.json")]
+  Stdin.after(1s, "s")
+  Stdin.after(2s, "rOffice\r10\r5\rq")
+  expect main() == 0 and Stdout.out.contains("it would replace the worksheet")
+  expect Worksheet.from_json(Fs.files["wing.json"]).rooms[0].name == "Office"
+}
+
 test "work that can't be saved is flagged at once, and printed at the end" {
   run_as_written()
   Fs.free_bytes = 0

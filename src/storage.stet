@@ -42,7 +42,8 @@ pub fn WorksheetFile.save(edit self, sheet: Worksheet) {
 
 pub fn save_report(path: Path, text: Str, source: WorksheetFile) {
   {
-    if path.display() == source.path.display() or io.is_same_file(path, source.path) {
+    // A new worksheet has no file yet, and only `is_within` sees through two spellings of that.
+    if io.is_within(path, source.path) or io.is_same_file(path, source.path) {
       fail Unusable { reason: "it would replace the worksheet" }
     }
 
