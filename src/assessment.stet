@@ -12,6 +12,7 @@ pub type Assessment {
   // The rooms that have no leakage path to outside.
   pub readonly sealed_rooms: List<Room>,
 }
+  claim @sheet.is_valid()
   claim @cases.size == @sheet.cases.size and @verdicts.size == @sheet.doors.size
   claim every at, case in @sheet.cases { @cases[at].balances(@sheet, case) }
   claim every case in @cases { case.covers_exactly(vented_places(@sheet.doors)) }
@@ -33,6 +34,7 @@ fn find_sealed_rooms(sheet: Worksheet) -> List<Room> {
 }
 
 pub fn Assessment.of(take sheet: Worksheet) -> Assessment {
+  claim succeeds == (old sheet).is_valid()
   claim if succeeds { identical(result.sheet, old sheet) }
 
   sheet.check()

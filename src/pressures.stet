@@ -146,8 +146,9 @@ pub spec fn Pressures.covers_exactly(self, places: Set<Place>) -> Bool {
   every place: Place { @numerators.has(place) == places.has(place) }
 }
 
-// Returns the pressures in each case of a worksheet that has passed its `check`.
+// Returns the pressures in each case.
 pub fn solve(sheet: Worksheet) -> List<Pressures> {
+  proved require sheet.is_valid()
   claim result.size == sheet.cases.size
   claim every pressures in result { pressures.covers_exactly(vented_places(sheet.doors)) }
   claim every at, case in sheet.cases { result[at].balances(sheet, case) }

@@ -91,7 +91,57 @@ pub fn Worksheet.surplus(self, room: Room, case: Case) -> i128 {
   i128(room.supply.units) - room.exhaust.units - @hood_exhaust(room, case)
 }
 
+spec fn is_usable(name: Str) -> Bool {
+  not unicode.trim(name).is_empty() and every char in name.chars { not char.is_unsafe_to_print() }
+}
+
+// Each name is usable, and no two differ only in case.
+spec fn are_good_names(names: [Text]) -> Bool {
+  every at, name in names {
+    is_usable(name)
+      and every earlier in 0..at { unicode.name_key(names[earlier]) != unicode.name_key(name) }
+  }
+}
+
+pub spec fn Worksheet.has_good_names(self) -> Bool {
+  are_good_names(@rooms.map(room => room.name))
+    and are_good_names(@hoods.map(hood => hood.name))
+    and are_good_names(@doors.map(door => door.name))
+    and are_good_names(@cases.map(case => case.name))
+    and every room in @rooms { unicode.name_key(room.name) != "outside" }
+}
+
+pub spec fn Worksheet.has_room(self, name: Str) -> Bool {
+  any room in @rooms { room.name == name }
+}
+
+pub spec fn Worksheet.has_hood(self, name: Str) -> Bool {
+  any hood in @hoods { hood.name == name }
+}
+
+pub spec fn Worksheet.has_place(self, place: Place) -> Bool {
+  if place is :room(name) { @has_room(name) } else { true }
+}
+
+pub spec fn Worksheet.has_both_sides(self, door: Door) -> Bool {
+  door.from != door.to and @has_place(door.from) and @has_place(door.to)
+}
+
+pub spec fn Worksheet.has_hoods_of(self, case: Case) -> Bool {
+  every name, _ in case.hoods { @has_hood(name) }
+}
+
+pub spec fn Worksheet.has_sound_references(self) -> Bool {
+  every hood in @hoods { @has_room(hood.room) }
+    and every door in @doors { @has_both_sides(door) }
+    and every case in @cases { @has_hoods_of(case) }
+}
+
+pub spec fn Worksheet.is_valid(self) -> Bool { @has_good_names() and @has_sound_references() }
+
 fn check_names(kind: Kind, names: [Text]) {
+  claim succeeds == are_good_names(names)
+
   var seen = Set<Text>()
   for name in names {
     if unicode.trim(name).is_empty() { fail Problem.blank_name(kind) }
@@ -100,35 +150,48 @@ fn check_names(kind: Kind, names: [Text]) {
   }
 }
 
-// Fails unless every name is usable and unique, and every reference leads somewhere.
-pub fn Worksheet.check(self) {
-  room_names = @rooms.map(room => room.name)
-  hood_names = @hoods.map(hood => hood.name)
-  check_names(:room, room_names)
-  check_names(:hood, hood_names)
-  check_names(:door, @doors.map(door => door.name))
-  check_names(:case, @cases.map(case => case.name))
-  if room_names.any(name => unicode.name_key(name) == "outside") { fail Problem.room_named_outside }
+fn Worksheet.check_room_exists(self, name: Str) {
+  claim succeeds == @has_room(name)
 
-  for hood in @hoods {
-    if not room_names.has(hood.room) { fail Problem.no_such(:room, hood.room) }
-  }
+  if not @rooms.any(room => room.name == name) { fail Problem.no_such(:room, name) }
+}
 
-  for door in @doors {
-    if door.from == door.to { fail Problem.same_sides(door.name) }
-    for side in [door.from, door.to] {
-      if side is :room(name) and not room_names.has(name) { fail Problem.no_such(:room, name) }
-    }
-  }
+fn Worksheet.check_sides(self, door: Door) {
+  claim succeeds == @has_both_sides(door)
 
-  for case in @cases {
-    for name, _ in case.hoods {
-      if not hood_names.has(name) { fail Problem.no_such(:hood, name) }
-    }
+  if door.from == door.to { fail Problem.same_sides(door.name) }
+  if door.from is :room(name) { @check_room_exists(name) }
+  if door.to is :room(name) { @check_room_exists(name) }
+}
+
+fn Worksheet.check_hoods_of(self, case: Case) {
+  claim succeeds == @has_hoods_of(case)
+
+  for name, _ in case.hoods {
+    if not @hoods.any(hood => hood.name == name) { fail Problem.no_such(:hood, name) }
   }
 }
 
+// Fails unless every name is usable and unique, and every reference leads somewhere.
+pub fn Worksheet.check(self) {
+  claim succeeds == @is_valid()
+
+  check_names(:room, @rooms.map(room => room.name))
+  check_names(:hood, @hoods.map(hood => hood.name))
+  check_names(:door, @doors.map(door => door.name))
+  check_names(:case, @cases.map(case => case.name))
+  if @rooms.any(room => unicode.name_key(room.name) == "outside") {
+    fail Problem.room_named_outside
+  }
+
+  for hood in @hoods { @check_room_exists(hood.room) }
+  for door in @doors { @check_sides(door) }
+  for case in @cases { @check_hoods_of(case) }
+}
+
 pub fn Worksheet.from_json(contents: [u8]) -> Worksheet {
+  claim if succeeds { result.is_valid() }
+
   sheet = json.decode_saved<Worksheet>(contents)
   sheet.check()
   sheet

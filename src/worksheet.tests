@@ -21,7 +21,8 @@ test "names have to be usable and unique" {
   expect wing_with("Store", " ") fails Problem.blank_name(:room)
   expect wing_with("Store", each(`a\u001b`, `a\nb`, `a\tb`)) fails Problem.unprintable_name(:room)
   expect wing_with("Store", "biology") fails Problem.name_taken(:room, "biology")
-  expect wing_with("Store", "OUTSIDE") fails Problem.room_named_outside
+  expect wing_with("Store", "Biology ") fails Problem.name_taken(:room, "Biology ")
+  expect wing_with("Store", each("OUTSIDE", " Outside")) fails Problem.room_named_outside
   expect wing_with("FH-2", "FH-1") fails Problem.name_taken(:hood, "FH-1")
   expect wing_with("D-102", "D-101") fails Problem.name_taken(:door, "D-101")
   expect wing_with("FH-1 only", "All open") fails Problem.name_taken(:case, "All open")
@@ -30,6 +31,8 @@ test "names have to be usable and unique" {
 test "references have to lead somewhere" {
   expect wing_with(`"room": "Biology",`, `"room": "Gym",`) fails Problem.no_such(:room, "Gym")
   expect wing_with(`"Biology"}`, `"Gym"}`) fails Problem.no_such(:room, "Gym")
+  expect wing_with(`"outside"`, `{"room": "Gym"}`) fails Problem.no_such(:room, "Gym")
+  expect wing_with(`"room": "Biology",`, `"room": "biology",`) fails Problem.no_such(:room, _)
   expect wing_with(`"Biology"}`, `"Corridor"}`) fails Problem.same_sides("D-102")
   expect wing_with(`"FH-1": `, `"FH-9": `) fails Problem.no_such(:hood, "FH-9")
 }
@@ -38,4 +41,9 @@ test "a bad number, a missing field or an unknown one is refused" {
   expect wing_with("12.5", each("-1", "0.0001", "1e30", "null")) fails json.Error { .. }
   expect wing_with(`, "is_required": true`, "") fails json.Error { .. }
   expect wing_with(`"hoods": {`, `"hods": {`) fails json.Error { .. }
+}
+
+test "a file that gives a value twice is refused" {
+  expect wing_with(`"FH-1": "open"`, `"FH-1": "open", "FH-1": "closed"`) fails json.Error { .. }
+  expect wing_with(`"supply": 400`, `"supply": 400, "supply": 4`) fails json.Error { .. }
 }
