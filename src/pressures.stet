@@ -66,12 +66,12 @@ pub proof fn one_sides_loss_is_the_others_gain(pressures: Pressures, door: Door)
 
 // The room's doors carry away exactly its surplus. Both sides are in thousandths of a L/s, times
 // the denominator.
-spec fn Pressures.balances_room(self, sheet: Worksheet, case: Case, room: Room) -> Bool {
+pub spec fn Pressures.balances_room(self, sheet: Worksheet, case: Case, room: Room) -> Bool {
   sheet.doors.sum(door => @scaled_loss(door, room.place()))
-    == sheet.surplus(room, case) * @denominator.value()
+    == sheet.net_supply(room, case) * @denominator.value()
 }
 
-spec fn Pressures.scaled_loss(self, door: Door, place: Place) -> Int {
+pub spec fn Pressures.scaled_loss(self, door: Door, place: Place) -> Int {
   flow = @scaled_flow(door)
   if door.from == place { flow } else if door.to == place { -flow } else { 0 }
 }

@@ -63,9 +63,24 @@ pub fn Door.other_side(self, place: Place) -> Place {
   if @from == place { @to } else { @from }
 }
 
-pub fn Case.sash(self, hood: Hood) -> Sash { @hoods.get(hood.name) else @other_hoods }
+pub spec fn Hood.is_open_in(self, case: Case) -> Bool {
+  if case.hoods.has(@name) { case.hoods[@name] is :open } else { case.other_hoods is :open }
+}
+
+// In thousandths of a L/s.
+pub spec fn Hood.draw_in(self, case: Case) -> Int {
+  if @is_open_in(case) { @open_flow.units } else { @closed_flow.units }
+}
+
+pub fn Case.sash(self, hood: Hood) -> Sash {
+  claim (result is :open) == hood.is_open_in(self)
+
+  @hoods.get(hood.name) else @other_hoods
+}
 
 pub fn Hood.flow(self, case: Case) -> Amount {
+  claim result.units == @draw_in(case)
+
   match case.sash(self) {
     :open => @open_flow
     :closed => @closed_flow
@@ -80,14 +95,27 @@ pub fn Worksheet.new() -> Worksheet {
   Worksheet { rooms: [], hoods: [], doors: [], cases }
 }
 
+pub spec fn Worksheet.draw_from(self, room: Room, case: Case) -> Int {
+  @hoods.filter(hood => hood.room == room.name).sum(hood => hood.draw_in(case))
+}
+
+// The room's supply, less its exhaust and its own hoods. Claims use this, and not `surplus`.
+pub spec fn Worksheet.net_supply(self, room: Room, case: Case) -> Int {
+  room.supply.units - room.exhaust.units - @draw_from(room, case)
+}
+
 // What the room's hoods draw together, in thousandths of a L/s.
 pub fn Worksheet.hood_exhaust(self, room: Room, case: Case) -> i128 {
+  claim result == @draw_from(room, case)
+
   @hoods.sum(hood => if hood.room == room.name { i128(hood.flow(case).units) } else { 0 })
 }
 
 // The air that has to leave the room by its doors, in thousandths of a L/s. It's negative if air
 // has to come in.
 pub fn Worksheet.surplus(self, room: Room, case: Case) -> i128 {
+  claim result == @net_supply(room, case)
+
   i128(room.supply.units) - room.exhaust.units - @hood_exhaust(room, case)
 }
 
