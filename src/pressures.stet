@@ -10,6 +10,10 @@ import ./worksheet { Case, Door, Place, Room, Worksheet }
 pub type Pressures { numerators: Map<Place, Integer>, denominator: Integer }
   where denominator.sign() > 0
 
+pub spec fn Pressures.knows(self, place: Place) -> Bool { @numerators.has(place) }
+
+pub spec fn Pressures.scale(self) -> Int { @denominator.value() }
+
 pub fn Pressures.at(self, place: Place) -> Fraction? {
   claim (result is not none) == @numerators.has(place)
 
@@ -66,9 +70,12 @@ pub proof fn one_sides_loss_is_the_others_gain(pressures: Pressures, door: Door)
 
 // The room's doors carry away exactly its surplus. Both sides are in thousandths of a L/s, times
 // the denominator.
-pub spec fn Pressures.balances_room(self, sheet: Worksheet, case: Case, room: Room) -> Bool {
-  sheet.doors.sum(door => @scaled_loss(door, room.place()))
-    == sheet.net_supply(room, case) * @denominator.value()
+spec fn Pressures.balances_room(self, sheet: Worksheet, case: Case, room: Room) -> Bool {
+  @scaled_total_loss(sheet.doors, room.place()) == sheet.net_supply(room, case) * @scale()
+}
+
+pub spec fn Pressures.scaled_total_loss(self, doors: [Door], place: Place) -> Int {
+  doors.sum(door => @scaled_loss(door, place))
 }
 
 pub spec fn Pressures.scaled_loss(self, door: Door, place: Place) -> Int {
