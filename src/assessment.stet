@@ -3,7 +3,7 @@ import ./fraction { Fraction }
 import ./leak_paths { vented_places }
 import ./pressures { Pressures }
 import ./verdict { Verdict, judge, weakest_case }
-import ./worksheet { Room, Worksheet }
+import ./worksheet { Door, Room, Worksheet }
 
 pub type Assessment {
   pub readonly sheet: Worksheet,
@@ -25,6 +25,7 @@ pub type Assessment {
   claim @sealed_rooms == find_sealed_rooms(@sheet)
 
 fn find_sealed_rooms(sheet: Worksheet) -> List<Room> {
+  claim every room in result { sheet.rooms.has(room) }
   claim every room in sheet.rooms {
     result.has(room) == not vented_places(sheet.doors).has(room.place())
   }
@@ -44,8 +45,26 @@ pub fn Assessment.of(take sheet: Worksheet) -> Assessment {
   Assessment { sheet, cases, verdicts, sealed_rooms }
 }
 
+// There's a case, and air crosses the door from its first side to its second in every one.
+pub spec fn Assessment.always_goes_forward(self, door: Door) -> Bool {
+  @cases.size > 0 and every case in @cases { case.scaled_flow(door) > 0 }
+}
+
+pub spec fn Assessment.falls_short(self, door: Door) -> Bool {
+  door.is_required and not @always_goes_forward(door)
+}
+
 // The door's verdict if this were the only case.
 pub fn Assessment.verdict_in(self, door: Size, case: Size) -> Verdict {
+  spec flow = @cases[case].scaled_flow(@sheet.doors[door])
+  claim if @sheet.doors[door].is_required {
+    (result is :passes) == (flow > 0)
+      and (result is :reverses) == (flow < 0)
+      and (result is :stalls) == (flow == 0 and @cases[case].knows_flow(@sheet.doors[door]))
+  } else {
+    result is :steady | :unsolved
+  }
+
   judge(@sheet.doors[door], @cases[case..case + 1])
 }
 
@@ -56,11 +75,14 @@ pub fn Assessment.least_flow(self, door: Size) -> Fraction? {
 }
 
 pub fn Assessment.is_failing(self, door: Size) -> Bool {
+  claim result == @falls_short(@sheet.doors[door])
+
   @sheet.doors[door].is_required and @verdicts[door] is not :passes
 }
 
 pub fn Assessment.failing_doors(self) -> List<Size> {
   claim every door in 0..@verdicts.size { result.has(door) == @is_failing(door) }
+  claim every door in result { door < @sheet.doors.size }
 
   var failing = List<Size>()
   for door in 0..@verdicts.size {
@@ -72,11 +94,19 @@ pub fn Assessment.failing_doors(self) -> List<Size> {
 
 // True if the room has no path to outside, or one of its doors fails.
 pub fn Assessment.needs_attention(self, room: Room) -> Bool {
+  claim result
+    == (@sealed_rooms.has(room)
+      or any door in @sheet.doors { door.touches(room.place()) and @falls_short(door) })
+
   place = room.place()
   @sealed_rooms.has(room) or @failing_doors().any(door => @sheet.doors[door].touches(place))
 }
 
 pub type Outcome = pass | failure | incomplete
+
+spec fn Assessment.has_fault(self) -> Bool {
+  not @sealed_rooms.is_empty() or any door in @sheet.doors { @falls_short(door) }
+}
 
 pub fn Assessment.outcome(self) -> Outcome {
   // The worksheet never passes while air is still or goes the wrong way at a required door.
@@ -87,6 +117,10 @@ pub fn Assessment.outcome(self) -> Outcome {
   }
 
   claim if result is :pass { @sealed_rooms.is_empty() and @cases.size > 0 }
+
+  // It fails only for a fault, and passes as soon as it has none and a door is required.
+  claim (result is :failure) == @has_fault()
+  claim (result is :pass) == (not @has_fault() and any door in @sheet.doors { door.is_required })
 
   if not @sealed_rooms.is_empty() or not @failing_doors().is_empty() { return :failure }
   if @sheet.doors.any(door => door.is_required) { :pass } else { :incomplete }

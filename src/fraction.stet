@@ -3,7 +3,11 @@ import big { Integer }
 
 pub data Fraction { numerator: Integer, denominator: Integer } where denominator.sign() > 0
 
-pub fn Fraction.sign(self) -> Int { @numerator.sign() }
+pub fn Fraction.sign(self) -> Int {
+  claim result == if @numerator.value() > 0 { 1 } else if @numerator.value() < 0 { -1 } else { 0 }
+
+  @numerator.sign()
+}
 
 pub fn Fraction.is_below(self, other: Fraction) -> Bool {
   @numerator.mul(other.denominator).compare(other.numerator.mul(@denominator)) < 0

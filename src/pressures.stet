@@ -12,10 +12,16 @@ pub type Pressures { numerators: Map<Place, Integer>, denominator: Integer }
 
 pub spec fn Pressures.knows(self, place: Place) -> Bool { @numerators.has(place) }
 
+pub spec fn Pressures.knows_flow(self, door: Door) -> Bool { @knows(door.from) and @knows(door.to) }
+
 pub spec fn Pressures.scale(self) -> Int { @denominator.value() }
 
 pub fn Pressures.at(self, place: Place) -> Fraction? {
-  claim (result is not none) == @numerators.has(place)
+  claim (result is not none) == @knows(place)
+  claim if result is some(pressure) {
+    pressure.numerator.value() == @numerators[place].value()
+      and pressure.denominator.value() == @scale()
+  }
 
   Fraction { numerator: try @numerators.get(place), denominator: @denominator }
 }
@@ -34,7 +40,7 @@ pub spec fn Pressures.is_higher(self, high: Place, low: Place) -> Bool {
 
 // The flow from the door's `from` side to its `to` side, in L/s.
 pub fn Pressures.flow(self, door: Door) -> Fraction? {
-  claim (result is not none) == (@numerators.has(door.from) and @numerators.has(door.to))
+  claim (result is not none) == @knows_flow(door)
   claim if result is some(flow) {
     flow.numerator.value() == @scaled_flow(door)
       and flow.denominator.value() == 1000 * @denominator.value()
@@ -55,6 +61,8 @@ fn Pressures.outflow(self, door: Door, side: Place) -> Fraction? {
 
 // What one side of the door gains through it, in L/s.
 pub fn Pressures.inflow(self, door: Door, side: Place) -> Fraction? {
+  claim if side == door.to { result == @flow(door) }
+
   @outflow(door, door.other_side(side))
 }
 

@@ -16,6 +16,7 @@ pub table Verdict | label: Str | label_in_case: Str {
 
 // Returns 1 if air goes from `from` to `to`, -1 if it goes back and 0 if it's still.
 fn direction(door: Door, pressures: Pressures) -> Int? {
+  claim (result is not none) == pressures.knows_flow(door)
   claim (result == 1) == (pressures.scaled_flow(door) > 0)
   claim (result == -1) == (pressures.scaled_flow(door) < 0)
 
@@ -30,6 +31,20 @@ pub fn judge(door: Door, cases: [Pressures]) -> Verdict {
   // A reversal is always flagged as one.
   claim (result is :reverses)
     == (door.is_required and any case in cases { case.scaled_flow(door) < 0 })
+
+  // The other verdicts say why a door doesn't pass.
+  claim (result is :untested) == cases.is_empty()
+  claim if result is not :reverses {
+    (result is :unsolved) == any case in cases { not case.knows_flow(door) }
+  }
+
+  claim if result is :stalls { door.is_required }
+  claim if result is :steady | :swings {
+    not door.is_required
+      and (result is :swings)
+        == (any case in cases { case.scaled_flow(door) > 0 }
+          and any case in cases { case.scaled_flow(door) < 0 })
+  }
 
   // No door passes unless the laboratory's pressure is always below the corridor's.
   claim if result is :passes {
