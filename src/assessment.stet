@@ -70,6 +70,14 @@ pub fn Assessment.verdict_in(self, door: Size, case: Size) -> Verdict {
 
 // The door's flow in its weakest case.
 pub fn Assessment.least_flow(self, door: Size) -> Fraction? {
+  spec record = @sheet.doors[door]
+  claim (result is not none)
+    == (@cases.size > 0 and every case in @cases { case.knows_flow(record) })
+  claim if weakest_case(record, @cases) is some(weakest) { result == @cases[weakest].flow(record) }
+
+  // The figure never looks safe for a door that fails, nor unsafe for one that passes.
+  claim (result is some(least) and least.sign() > 0) == @always_goes_forward(record)
+
   weakest = try weakest_case(@sheet.doors[door], @cases)
   @cases[weakest].flow(@sheet.doors[door])
 }

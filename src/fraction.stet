@@ -10,6 +10,10 @@ pub fn Fraction.sign(self) -> Int {
 }
 
 pub fn Fraction.is_below(self, other: Fraction) -> Bool {
+  claim result
+    == (@numerator.value() * other.denominator.value()
+      < other.numerator.value() * @denominator.value())
+
   @numerator.mul(other.denominator).compare(other.numerator.mul(@denominator)) < 0
 }
 

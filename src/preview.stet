@@ -34,6 +34,18 @@ pub table Effect | label: Str {
 }
 
 pub fn Preview.effect(self, now: Assessment, door: Size) -> Effect {
+  spec record = now.sheet.doors[door]
+  spec is_sound_now = now.always_goes_forward(record)
+  spec is_sound_then = @trial.always_goes_forward(record)
+  claim if @only_changes_supply_of(now.sheet) {
+    match result {
+      :breaks => record.is_required and is_sound_now and not is_sound_then
+      :mends => record.is_required and not is_sound_now and is_sound_then
+      :still_fails => record.is_required and not is_sound_now and not is_sound_then
+      :harmless => not record.is_required or (is_sound_now and is_sound_then)
+    }
+  }
+
   match (now.is_failing(door), @trial.is_failing(door)) {
     (false, true) => :breaks
     (true, false) => :mends
@@ -43,6 +55,9 @@ pub fn Preview.effect(self, now: Assessment, door: Size) -> Effect {
 }
 
 pub fn Preview.doors_by_effect(self, now: Assessment) -> List<Size> {
+  claim result.size == now.sheet.doors.size
+  claim every door in 0..now.sheet.doors.size { result.has(door) }
+
   doors = List<Size>.filled_by(now.verdicts.size, door => door)
   doors.sorted_by(door => Int(@effect(now, door)))
 }

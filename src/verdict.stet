@@ -63,12 +63,41 @@ pub fn judge(door: Door, cases: [Pressures]) -> Verdict {
   if goes_back and directions.has(1) { :swings } else { :steady }
 }
 
+// Less air crosses the door the required way in case `a` than in case `b`.
+pub spec fn is_weaker(door: Door, a: Pressures, b: Pressures) -> Bool {
+  a.scaled_flow(door) * b.scale() < b.scaled_flow(door) * a.scale()
+}
+
+proof fn weaker_than_weakest(door: Door, next: Pressures, weakest: Pressures, other: Pressures) {
+  require is_weaker(door, next, weakest) and not is_weaker(door, other, weakest)
+  claim is_weaker(door, next, other)
+}
+
 // Returns the first case with the least flow the required way, or none if no flow is known.
 pub fn weakest_case(door: Door, cases: [Pressures]) -> Size? {
+  claim (result is not none) == (cases.size > 0 and every case in cases { case.knows_flow(door) })
+  claim if result is some(weakest) {
+    weakest < cases.size
+      and every case in cases { not is_weaker(door, case, cases[weakest]) }
+      and every earlier in 0..weakest { is_weaker(door, cases[weakest], cases[earlier]) }
+  }
+
   var weakest: Size = 0, least = try cases.first()?.flow(door)
   for at, case in cases {
+    invariant weakest < cases.size and weakest <= at
+    invariant least.numerator.value() == cases[weakest].scaled_flow(door)
+    invariant least.denominator.value() == 1000 * cases[weakest].scale()
+    invariant every earlier in 0..at { not is_weaker(door, cases[earlier], cases[weakest]) }
+    invariant every earlier in 0..weakest { is_weaker(door, cases[weakest], cases[earlier]) }
+
     flow = try case.flow(door)
-    if flow.is_below(least) { (weakest, least) = (at, flow) }
+    if flow.is_below(least) {
+      prove every earlier in 0..at { is_weaker(door, case, cases[earlier]) } by {
+        weaker_than_weakest(door, case, cases[weakest], cases[earlier])
+      }
+
+      (weakest, least) = (at, flow)
+    }
   }
 
   weakest
