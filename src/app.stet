@@ -37,6 +37,16 @@ pub type App {
 }
   claim if @preview is some(shown) { shown.only_changes_supply_of(@found.sheet) }
   claim if @cached_report is some(lines) { lines.value == lines_of_report(@found.value) }
+  claim every method {
+    @revision > old @revision
+      or (@revision == old @revision and identical(@found.sheet, old @found.sheet))
+  }
+
+// Saving relies on this: the revision never goes back, and moves whenever the worksheet changes.
+pub spec fn App.counts_changes_since(self, before: App) -> Bool {
+  @revision > before.revision
+    or (@revision == before.revision and identical(@found.sheet, before.found.sheet))
+}
 
 fn lines_of_report(found: Assessment) -> List<Text> {
   report.text(found).lines().map(line => copy line)
@@ -47,8 +57,11 @@ fn assess_valid(take sheet: Worksheet) -> Frozen<Assessment> {
   Frozen.of(found)
 }
 
-// The worksheet has to have passed its `check`.
-pub fn App.new(take sheet: Worksheet) -> App { App { found: assess_valid(sheet) } }
+pub fn App.new(take sheet: Worksheet) -> App {
+  claim identical(result.found.sheet, old sheet) and result.revision == 0
+
+  App { found: assess_valid(sheet) }
+}
 
 // The pressures in the selected case, or none if there are no cases.
 pub fn App.pressures(self) -> read Pressures? { @found.cases.get(@cursor.case) }

@@ -2,6 +2,8 @@
 import extra/tui
 import server/scenarios { HostProcess, becomes_true, start_command }
 import ./main as airflow
+import ./samples { wing, wing_json }
+import ./screen { Screen, clear, down }
 
 // Types the keys, and waits for the screen to show the text.
 fn press(running: HostProcess, keys: Str, expected: Str) {
@@ -34,5 +36,38 @@ test "a failed save is tried again" with scenarios {
     press(running, "rOffice\r10\r5\r", "Not saved")
     scenarios.main_host().edit_disk(disk => disk.free_bytes = 1_000_000)
     expect becomes_true(3s, () => scenarios.read_file("wing.json")?.contains("Office") else false)
+  })
+}
+
+test "every kind of change is in the file before the next key" with scenarios {
+  changes: List<Text> = [
+    "rOffice\r10\r5\r",
+    "hFH-4\r9\r1\r",
+    "dD-9\r\r\r\r2\r",
+    "\r{clear}Study\r",
+    "p77\r",
+    "2aPurge\r",
+    "\t{down} ",
+    "3x",
+  ]
+  scenarios.run(airflow.main, autostart: false, () => {
+    scenarios.write_file("wing.json", wing_json)
+    running = start_command("wing.json", has_terminal: true)
+    press(running, "", "Corridor")
+
+    // The same keys go to a screen that has no file, to say what should be saved.
+    var twin = Screen.new(wing())
+    for keys in changes + changes.map(_ => "u") {
+      before = twin.app.found.sheet
+      twin.press(keys)
+      expect twin.app.found.sheet != before
+      running.type_text(keys)
+      expect becomes_true(
+        1s,
+        () => scenarios.read_file("wing.json") == twin.app.found.sheet.to_json(),
+      )
+    }
+
+    expect twin.app.found.sheet == wing()
   })
 }

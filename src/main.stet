@@ -25,6 +25,11 @@ const time_to_stop = 5s
 const retry_interval = 2s
 
 type State { app: App, file: WorksheetFile, saved_revision: Int = 0 }
+  // A save is only skipped when the file already has the worksheet as it stands.
+  claim @saved_revision <= @app.revision
+  claim if @saved_revision == @app.revision { @file.keeps(@app.found.sheet) }
+
+claim never uses files except [files.read, WorksheetFile.save, storage.save_report]
 
 fn report_path(options: Options) -> Path {
   if options.report is some(chosen) { return chosen.path() }
@@ -33,6 +38,9 @@ fn report_path(options: Options) -> Path {
 }
 
 fn save_changes(edit state: State) {
+  claim identical(state.app, old state.app)
+  claim if succeeds { state.file.keeps(state.app.found.sheet) }
+
   if state.saved_revision == state.app.revision { return }
   state.file.save(state.app.found.sheet)
   state.saved_revision = state.app.revision
@@ -73,7 +81,25 @@ fn run_on_screen(edit state: State, report_file: Path) -> ui.Ending {
   ending
 }
 
+// Saves for the last time, and returns the exit code.
+fn finish(edit state: State, code: u8) -> u8 {
+  // The entries aren't lost: they're saved, or else they're printed.
+  spec sheet = old state.app.found.sheet
+  claim (state.file.keeps(sheet) and result == code)
+    or (result == 1 and any Console.print(text) returned _ { text == sheet.to_json() })
+
+  save_changes(edit state) catch e {
+    Console.print(state.app.found.sheet.to_json())
+    return io.report(1, "airflow: can't save the worksheet, so it's printed above: {e}")
+  }
+
+  code
+}
+
 pub fn main() -> u8 {
+  claim after run_on_screen(_, _) returned _ { finish called }
+  claim after run_on_screen(_, _) failed { finish called }
+
   options = cli.read<Options>("airflow") catch e { return cli.report(e) }
   (file, sheet) = storage.open(options.file.path()) catch e {
     return io.report(1, "airflow: {system.unquoted_line(e.reason)}")
@@ -89,10 +115,5 @@ pub fn main() -> u8 {
     io.report(1, "airflow: can't use the terminal: {e}")
   }
 
-  save_changes(edit state) catch e {
-    Console.print(state.app.found.sheet.to_json())
-    return io.report(1, "airflow: can't save the worksheet, so it's printed above: {e}")
-  }
-
-  code
+  finish(edit state, code)
 }

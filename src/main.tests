@@ -85,3 +85,24 @@ test "work that can't be saved is flagged at once, and printed at the end" {
   expect main() == 1
   expect Stdout.out.contains("Not saved") and Stdout.out.contains(`"name": "Office"`)
 }
+
+test "whichever write fails, the next save makes up for it, even after an undo" {
+  run_as_written()
+  Fs.files["wing.json"] = copy wing_json
+  Fs.failing_changes = [each(0..8)]
+  is_undone = each(false, true)
+  Stdin.after(1s, "rOffice\r10\r5\r")
+  Stdin.after(1500ms, if is_undone { "uq" } else { "q" })
+  expect main() == 0
+  expect Worksheet.from_json(Fs.files["wing.json"]).rooms.size == if is_undone { 4 } else { 5 }
+}
+
+test "a signal or Ctrl-C doesn't lose what's waiting to be saved" {
+  run_as_written()
+  Fs.failing_changes = [0]
+  Stdin.after(1s, "rOffice\r10\r5\r")
+  if each(false, true) { Signals.after(1500ms, :term) } else { Stdin.after(1500ms, "\x03") }
+  _ = main()
+  expect Stdout.out.contains("Not saved")
+  expect Worksheet.from_json(Fs.files["wing.json"]).rooms[0].name == "Office"
+}

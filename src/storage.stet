@@ -8,14 +8,31 @@ pub data Unusable { reason: Text }
 
 // `own_versions` is what the file may hold if nobody else has touched it. There are several after a
 // failed save, which may have been written or not.
-pub type WorksheetFile { pub readonly path: Path, own_versions: List<List<u8>?> }
+pub type WorksheetFile {
+  pub readonly path: Path,
+  own_versions: List<List<u8>?>,
+  // What was opened or last saved, or none if the last save may have been cut short.
+  pub readonly kept: ProofOnly<Worksheet?>,
+}
+
+pub spec fn WorksheetFile.keeps(self, sheet: Worksheet) -> Bool {
+  @kept is some(kept) and identical(kept, sheet)
+}
 
 // A file that isn't there yet starts as a new worksheet.
 pub fn open(path: Path) -> (WorksheetFile, Worksheet) {
+  claim if succeeds { result.0.keeps(result.1) }
+  claim if succeeds {
+    last file_changes.snapshot returned seen and result.0.own_versions == [seen.bytes]
+  }
+
   snapshot = file_changes.snapshot(path) catch e { fail Unusable { reason: "can't read {e}" } }
-  file = WorksheetFile { path, own_versions: [snapshot.bytes] }
-  contents = snapshot.bytes else return (file, Worksheet.new())
-  sheet = Worksheet.from_json(contents) catch e {
+  sheet = if snapshot.bytes is some(contents) { parse(path, contents) } else { Worksheet.new() }
+  (WorksheetFile { path, own_versions: [snapshot.bytes], kept: proof_only(sheet) }, sheet)
+}
+
+fn parse(path: Path, contents: [u8]) -> Worksheet {
+  Worksheet.from_json(contents) catch e {
     detail: Text = match e {
       json.Error(error) => "{error}"
       worksheet.Problem(problem) => problem.message()
@@ -23,12 +40,27 @@ pub fn open(path: Path) -> (WorksheetFile, Worksheet) {
 
     fail Unusable { reason: "{path.display()} isn't a valid worksheet: {detail}" }
   }
-
-  (file, sheet)
 }
 
 // Fails with `changed` if someone else has changed the file.
 pub fn WorksheetFile.save(edit self, sheet: Worksheet) {
+  // It only replaces what this copy of the program read or wrote.
+  claim before file_changes.Snapshot.replace_if_unchanged(seen, _, _, _) {
+    seen.bytes is none or (old @own_versions).has(seen.bytes)
+  }
+
+  claim every version in @own_versions {
+    (old @own_versions).has(version) or (version is some(bytes) and bytes == sheet.to_json().bytes)
+  }
+
+  claim if succeeds {
+    @keeps(sheet) and any file_changes.Snapshot.replace_if_unchanged(_, path, bytes, _) returned _ {
+      path.bytes == @path.bytes and bytes == sheet.to_json().bytes
+    }
+  }
+
+  claim never uses files except [files.read, file_changes.Snapshot.replace_if_unchanged]
+
   snapshot = file_changes.snapshot(@path)
   if snapshot.bytes is not none and not @own_versions.has(snapshot.bytes) {
     fail io.error(@path, :changed)
@@ -36,8 +68,10 @@ pub fn WorksheetFile.save(edit self, sheet: Worksheet) {
 
   contents = sheet.to_json().into_bytes()
   @own_versions.push_unique(contents)
+  @kept = proof_only(none)
   snapshot.replace_if_unchanged(@path, contents)
   @own_versions = [contents]
+  @kept = proof_only(sheet)
 }
 
 pub fn save_report(path: Path, text: Str, source: WorksheetFile) {

@@ -25,6 +25,8 @@ fn report_page(lines: [Text]) {
 
 // This runs several times for each key, so the state may only change inside a handler.
 pub fn show(edit app: App) {
+  claim app.counts_changes_since(old app)
+
   ui.intercept_keys(_ => {
     app.notice.clear()
     false
