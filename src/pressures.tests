@@ -1,3 +1,5 @@
+import ./model { Model }
+import ./plans { Plan, side_place }
 import ./samples { building, wing }
 import ./worksheet { Hood, Thousandths }
 
@@ -114,6 +116,31 @@ test "the pressures are those at which a plain model settles" (
         expect found.numerator.divide_to_float(found.denominator) is some(pascals)
           and (pascals - expected).abs() < 1e-5
       }
+    }
+  }
+}
+
+fn is_exactly(found: Fraction?, numerator: i128?, denominator: i128) -> Bool {
+  value = found else return numerator is none
+  expected = Integer.from_i128(numerator else return false)
+  value.numerator.mul(Integer.from_i128(denominator)) == expected.mul(value.denominator)
+}
+
+test "every pressure and flow is exactly the model's, with any hoods, decimals and cases" (
+  plan: Plan,
+) {
+  sheet = plan.sheet()
+  expected = Model.new(plan)
+  solved = solve(sheet)
+  expect solved.size == plan.cases.size
+  for case, pressures in solved {
+    for side, is_vented in expected.is_vented {
+      numerator: i128? = if is_vented { expected.numerators[case][side] } else { none }
+      expect is_exactly(pressures.at(side_place(side)), numerator, expected.determinant)
+    }
+
+    for at, door in sheet.doors {
+      expect is_exactly(pressures.flow(door), expected.flow(at, case), expected.determinant * 1000)
     }
   }
 }
