@@ -1,6 +1,6 @@
 // A slow, plain model of the results, written from SPEC.md and NOTES.md. It works on a plan's
 // numbers by Cramer's rule, and must share no code with the program.
-import ./plans { Plan }
+import ./plans { Plan, side_name }
 
 // Each pressure is `numerators[case][side]` over `determinant`, if that side is vented.
 pub data Model {
@@ -98,4 +98,84 @@ pub fn Model.flow(self, door: Int, case: Int) -> i128? {
   (from, to) = @plan.sides_of(@plan.doors[door])
   if not (@is_vented[from] and @is_vented[to]) { return none }
   (@numerators[case][from] - @numerators[case][to]) * @plan.doors[door].leakage.units()
+}
+
+// The door's flows in the cases where they're known, which is all of them or none.
+pub fn Model.flows(self, door: Int) -> List<i128> {
+  List.filled_by(@plan.cases.size, case => @flow(door, case)).filter_map(flow => flow)
+}
+
+pub fn Model.fails_at(self, door: Int) -> Bool {
+  @plan.doors[door].is_required and not (@flows(door).min() is some(least) and least > 0)
+}
+
+pub fn Model.verdict(self, door: Int) -> Text {
+  if @plan.cases.is_empty() { return "UNTESTED" }
+  least = @flows(door).min() else return "UNSOLVED"
+  if @plan.doors[door].is_required {
+    return if least > 0 { "pass" } else if least < 0 { "REVERSED" } else { "NO FLOW" }
+  }
+
+  if least < 0 and @flows(door).any(flow => flow > 0) { "swings" } else { "free" }
+}
+
+pub fn Model.verdict_in(self, door: Int, case: Int) -> Text {
+  flow = @flow(door, case) else return "UNSOLVED"
+  if not @plan.doors[door].is_required { return "free" }
+  if flow > 0 { "ok" } else if flow < 0 { "REVERSED" } else { "NO FLOW" }
+}
+
+pub fn Model.summary(self) -> Text {
+  required = @plan.doors.count(door => door.is_required)
+  failing = List.filled_by(@plan.doors.size, door => @fails_at(door)).count(is_bad => is_bad)
+  sealed = @is_vented.count(is_vented => not is_vented)
+  if required == 0 and sealed == 0 { return "INCOMPLETE: no door has a required way yet" }
+
+  outcome = if failing == 0 and sealed == 0 { "PASS" } else { "FAIL" }
+  cases: Text = if @plan.cases.size == 1 { "1 case" } else { "{@plan.cases.size} cases" }
+  rooms: Text = match sealed {
+    0 => ""
+    1 => "; 1 room has no path to outside"
+    else => "; {sealed} rooms have no path to outside"
+  }
+
+  "{outcome}: {required - failing} of {required} doors pass in {cases}{rooms}"
+}
+
+pub fn thousandths_text(units: Int) -> Text {
+  var text: Text = "{units.abs() / 1000}.{(units.abs() % 1000).zero_pad(3)}"
+  while text.ends_with("0") { _ = text.pop() }
+  "{if units < 0 { "-" } else { "" }}{text.trim_suffix(".")}"
+}
+
+// Halves round away from zero, and only an exact zero has no sign.
+fn rounded_text(numerator: i128?, denominator: i128) -> Text {
+  value = numerator else return "unknown"
+  (sign, size) = if value > 0 {
+    ("+", value)
+  } else if value < 0 {
+    ("-", -value)
+  } else {
+    ("", value)
+  }
+
+  hundredths = Int((size * 200 + denominator) / (denominator * 2))
+  "{sign}{hundredths / 100}.{(hundredths % 100).zero_pad(2)}"
+}
+
+pub fn Model.pressure_text(self, side: Int, case: Int) -> Text {
+  rounded_text(if @is_vented[side] { @numerators[case][side] } else { none }, @determinant)
+}
+
+pub fn Model.flow_text(self, flow: i128?) -> Text { rounded_text(flow, @determinant * 1000) }
+
+pub fn Model.sides_text(self, door: Int) -> Text {
+  (from, to) = @plan.sides_of(@plan.doors[door])
+  "{side_name(from)} {if @plan.doors[door].is_required { "→" } else { "↔" }} {side_name(to)}"
+}
+
+pub fn Model.destination(self, door: Int, case: Int) -> Text {
+  (from, to) = @plan.sides_of(@plan.doors[door])
+  flow = @flow(door, case) else return "unknown"
+  if flow > 0 { side_name(to) } else if flow < 0 { side_name(from) } else { "neither" }
 }

@@ -1,3 +1,5 @@
+import ./model as plain { Model, hood_total, is_open, surplus, thousandths_text }
+import ./plans { Plan, side_name }
 import ./samples { building, wing }
 
 const wing_report: [u8] = embed "../examples/wing-report.txt"
@@ -20,4 +22,107 @@ test "every way of failing has a finding" {
 
 test "a worksheet that passes has no findings" {
   expect findings(Assessment.of(building([("A", 0, 5)], [("Outside", "A", 1)]))) == "None.\n"
+}
+
+fn expected_findings(expected: Model) -> List<Text> {
+  var lines = List<Text>()
+  for door, planned in expected.plan.doors {
+    if not planned.is_required { continue }
+    subject = "D{door} ({expected.sides_text(door)})"
+    var reversed = List<Text>(), still = List<Text>()
+    for case, flow in expected.flows(door) {
+      if flow < 0 { reversed.push("C{case}") }
+      if flow == 0 { still.push("C{case}") }
+    }
+
+    if not reversed.is_empty() { lines.push("{subject} reverses in: {reversed.join(", ")}") }
+    if not still.is_empty() { lines.push("{subject} has no flow in: {still.join(", ")}") }
+    if expected.plan.cases.is_empty() {
+      lines.push("{subject} has no case to be tested in.")
+    } else if expected.flows(door).is_empty() {
+      lines.push("{subject} has a side with no pressure.")
+    }
+  }
+
+  for side, is_vented in expected.is_vented {
+    if is_vented { continue }
+    lines.push("{side_name(side)} has no leakage path to outside, so its pressure is unknown.")
+  }
+
+  if lines.is_empty() { ["None."] } else { lines }
+}
+
+fn expected_doors(expected: Model) -> List<Text> {
+  var lines: List<Text> = ["Doors", "Door Sides Leakage Result Least flow In case"]
+  for door, planned in expected.plan.doors {
+    leakage = thousandths_text(planned.leakage.units())
+    var line = "D{door} {expected.sides_text(door)} {leakage} {expected.verdict(door)}"
+    flows = expected.flows(door)
+    if planned.is_required and flows.min() is some(least) and flows.find(least) is some(case) {
+      line.add(" {expected.flow_text(least)} C{case}")
+    }
+
+    lines.push(line)
+  }
+
+  lines
+}
+
+fn figures(units: [Int]) -> Text { units.map(each => thousandths_text(each)).join(" ") }
+
+fn expected_hoods(plan: Plan) -> List<Text> {
+  var lines: List<Text> = ["Hoods", "Hood Room Open Closed"]
+  for at, hood in plan.hoods {
+    flows = figures([hood.open.units(), hood.closed.units()])
+    lines.push("H{at} {side_name(plan.side_of(hood))} {flows}")
+  }
+
+  lines
+}
+
+fn expected_case(expected: Model, case: Int) -> List<Text> {
+  plan = expected.plan
+  var open = List<Text>()
+  for hood in 0..plan.hoods.size {
+    if is_open(plan, hood, case) { open.push("H{hood}") }
+  }
+
+  var lines: List<Text> = [
+    "Case: C{case}",
+    "Open hoods: {if open.is_empty() { "none" } else { open.join(", ") }}",
+    "Room Supply Exhaust Hoods Surplus Pressure",
+  ]
+  for side in 1..=plan.room_count {
+    room = plan.rooms[side - 1]
+    air = figures([
+      room.supply.units(),
+      room.exhaust.units(),
+      hood_total(plan, side, case),
+      surplus(plan, side, case),
+    ])
+    lines.push("{side_name(side)} {air} {expected.pressure_text(side, case)}")
+  }
+
+  lines.push("Door Sides Flow Air goes to Result")
+  for door in 0..plan.doors.size {
+    crossing = "{expected.flow_text(expected.flow(door, case))} {expected.destination(door, case)}"
+    lines.push("D{door} {expected.sides_text(door)} {crossing} {expected.verdict_in(door, case)}")
+  }
+
+  lines
+}
+
+test "every figure and finding is the model's" (plan: Plan) {
+  expected = Model.new(plan)
+  var lines: List<Text> = ["LABORATORY AIRFLOW BALANCING REPORT", expected.summary(), "Findings"]
+  lines += expected_findings(expected) + expected_doors(expected) + expected_hoods(plan)
+  for case in 0..plan.cases.size { lines += expected_case(expected, case) }
+
+  // The published report checks the layout and the fixed paragraph.
+  written = text(Assessment.of(plan.sheet()))
+    .replace(model, "")
+    .lines()
+    .map(line => line.words().list().join(" "))
+    .filter(line => not line.is_empty() and not line.starts_with("--"))
+  expect written == lines
 }
