@@ -1,3 +1,5 @@
+import ./model { Model, is_open, thousandths_text }
+import ./plans { Plan, Steps, side_name }
 import ./samples { wing }
 import ./screen { Screen, down, right }
 
@@ -25,4 +27,34 @@ test "no door passes once the last case is removed" {
   var screen = Screen.new(wing())
   expect screen.press("2{down}{down}xxx").contains("FAIL: 0 of 2 doors pass in 0 cases")
   expect screen.press("1c").contains("unknown UNTESTED")
+}
+
+test "each case's hoods, flows and warning are the model's" (plan: Plan, steps: Steps) {
+  if plan.cases.is_empty() { return }
+  expected = Model.new(plan)
+  var screen = Screen.large(plan.sheet())
+  rows = screen.rows_after("2{down.repeat(steps)}")
+  for case in 0..plan.cases.size {
+    var is_sound = true
+    for door, planned in plan.doors {
+      if planned.is_required and expected.verdict_in(door, case) != "ok" { is_sound = false }
+    }
+
+    expect rows.has("{if is_sound { "" } else { "! " }}C{case}")
+  }
+
+  selected = min(steps, plan.cases.size - 1)
+  for at, hood in plan.hoods {
+    (sash, flow) = if is_open(plan, at, selected) {
+      ("open", hood.open)
+    } else {
+      ("closed", hood.closed)
+    }
+
+    expect rows.has("H{at} {side_name(plan.side_of(hood))} {sash} {thousandths_text(flow.units())}")
+  }
+
+  for door in 0..plan.doors.size {
+    expect rows.has("D{door} {expected.crossing_text(door, selected)}")
+  }
 }

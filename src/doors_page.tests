@@ -1,3 +1,5 @@
+import ./model { Model, thousandths_text }
+import ./plans { Plan, Steps }
 import ./samples { wing }
 import ./screen { Screen, down }
 
@@ -15,4 +17,21 @@ test "the last door in the list can be removed, and so can the only one" {
   shown = screen.press("3{down}{down}x")
   expect shown.contains("Removed door D-102.") and shown.contains("D-101 in each case")
   expect screen.press("xx").contains("No doors")
+}
+
+test "each door's results are the model's" (plan: Plan, steps: Steps) {
+  expected = Model.new(plan)
+  var screen = Screen.large(plan.sheet())
+  rows = screen.rows_after("3{down.repeat(steps)}")
+  expect rows.has(expected.summary())
+  for door, planned in plan.doors {
+    leakage = thousandths_text(planned.leakage.units())
+    expect rows.has("D{door} {expected.sides_text(door)} {leakage} {expected.overall_text(door)}")
+  }
+
+  if plan.doors.is_empty() { return }
+  selected = min(steps, plan.doors.size - 1)
+  for case in 0..plan.cases.size {
+    expect rows.has("C{case} {expected.crossing_text(selected, case)}")
+  }
 }

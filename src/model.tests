@@ -179,3 +179,12 @@ pub fn Model.destination(self, door: Int, case: Int) -> Text {
   flow = @flow(door, case) else return "unknown"
   if flow > 0 { side_name(to) } else if flow < 0 { side_name(from) } else { "neither" }
 }
+
+// The least flow and the verdict, as the screen's tables show them.
+pub fn Model.overall_text(self, door: Int) -> Text {
+  "{@flow_text(@flows(door).min())} {@verdict(door)}"
+}
+
+pub fn Model.crossing_text(self, door: Int, case: Int) -> Text {
+  "{@destination(door, case)} {@flow_text(@flow(door, case))} {@verdict_in(door, case)}"
+}

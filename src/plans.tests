@@ -29,6 +29,9 @@ pub data Plan {
   cases: Cases,
 }
 
+// How many times to press a key that moves down a list.
+pub type Steps = Int where 0 <= it <= 9
+
 pub fn Quantity.units(self) -> Int {
   match self {
     :tens(count) => count * 10_000

@@ -1,3 +1,5 @@
+import ./model { Model, thousandths_text }
+import ./plans { Plan, Quantity, Steps }
 import ./samples { wing }
 import ./screen { Screen, down, escape }
 
@@ -38,4 +40,36 @@ test "steps stay within what a supply can be" {
   expect screen.press("p5--").contains("400 → 0 L/s")
   screen.press(escape)
   expect screen.press("p9223372036854775+").contains("Supply needs a number")
+}
+
+test "the comparison is the model's, with the worst news first" (
+  plan: Plan,
+  steps: Steps,
+  supply: Quantity,
+) {
+  var tried = plan
+  tried.rooms[min(steps, plan.room_count - 1)].supply = supply
+  (now, then) = (Model.new(plan), Model.new(tried))
+  var screen = Screen.large(plan.sheet())
+  rows = screen.rows_after("{down.repeat(steps)}p{thousandths_text(supply.units())}")
+  expect rows.has(then.summary())
+
+  var expected = List<Text>()
+  for (fails_now, fails_then, effect) in [
+    (false, true, " BREAKS"),
+    (true, false, " mends"),
+    (true, true, ""),
+    (false, false, ""),
+  ] {
+    for door in 0..plan.doors.size {
+      if now.fails_at(door) == fails_now and then.fails_at(door) == fails_then {
+        expected.push("D{door} {now.overall_text(door)} {then.overall_text(door)}{effect}")
+      }
+    }
+  }
+
+  expect rows.filter(row => expected.has(row)) == expected
+  expect screen.app.found.sheet == plan.sheet()
+  screen.press("\r")
+  expect screen.app.found.sheet == tried.sheet()
 }

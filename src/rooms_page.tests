@@ -1,3 +1,5 @@
+import ./model { Model, hood_total, surplus, thousandths_text }
+import ./plans { Plan, Steps, side_name }
 import ./samples { wing }
 import ./screen { Screen, down }
 
@@ -22,4 +24,47 @@ test "a room with no path is reported, and has no pressure" {
   shown = screen.press(down.repeat(3))
   expect shown.contains("! Store unknown") and shown.contains("No leakage path to outside")
   expect not shown.contains("Pressure")
+}
+
+test "each room's pressure, warning and doors are the model's" (
+  plan: Plan,
+  steps: Steps,
+  case_steps: Steps,
+) {
+  if plan.cases.is_empty() { return }
+  expected = Model.new(plan)
+  (selected, case) = (min(1 + steps, plan.room_count), case_steps % plan.cases.size)
+  var screen = Screen.large(plan.sheet())
+  rows = screen.rows_after("{down.repeat(steps)}{"c".repeat(case)}")
+  var is_flagged = expected.is_vented.map(is_vented => not is_vented)
+  for door, planned in plan.doors {
+    (from, to) = plan.sides_of(planned)
+    if expected.fails_at(door) {
+      is_flagged[from] = true
+      is_flagged[to] = true
+    }
+
+    if selected != from and selected != to { continue }
+    (way, other, sign) = if selected == to { ("from", from, 1) } else { ("to", to, -1) }
+    inflow = expected.flow_text(expected.flow(door, case).map(flow => flow * sign))
+    subject = "D{door} {if planned.is_required { way } else { "↔" }} {side_name(other)}"
+    leakage = thousandths_text(planned.leakage.units())
+    expect rows.has("{subject} {leakage} {inflow} {expected.verdict(door)}")
+  }
+
+  for side in 1..=plan.room_count {
+    flag = if is_flagged[side] { "! " } else { "" }
+    expect rows.has("{flag}{side_name(side)} {expected.pressure_text(side, case)}")
+  }
+
+  hoods = thousandths_text(hood_total(plan, selected, case))
+  total = thousandths_text(surplus(plan, selected, case))
+  expect rows.any(row => row.ends_with("- hoods {hoods} = {total} L/s"))
+  expect rows.has(
+    if expected.is_vented[selected] {
+      "Pressure {expected.pressure_text(selected, case)} Pa against outside"
+    } else {
+      "No leakage path to outside, so no pressure."
+    }
+  )
 }

@@ -21,3 +21,13 @@ pub fn Screen.press(edit self, keys: Str) -> ignorable Text {
   frame = @session.render((edit provider) => with ui.View = edit provider { view.show(edit @app) })
   frame.text().lines().map(line => line.words().list().join(" ")).join("\n")
 }
+
+// Large enough that nothing in a generated building is cut off.
+pub fn Screen.large(sheet: Worksheet) -> Screen {
+  Screen { app: App.new(sheet), session: ui.Session.new((120, 44)) }
+}
+
+// Returns each whole row of each panel after these keys, from the top of the screen down.
+pub fn Screen.rows_after(edit self, keys: Str) -> List<Text> {
+  @press(keys).replace("│", "\n").lines().map(row => copy row.trim())
+}
