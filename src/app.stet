@@ -41,6 +41,16 @@ pub type App {
     @revision > old @revision
       or (@revision == old @revision and identical(@found.sheet, old @found.sheet))
   }
+  // Every change can be undone.
+  claim every method except [undo, adopt] {
+    if identical(@found.sheet, old @found.sheet) {
+      identical(@past, old @past)
+    } else {
+      @past.size == (old @past).size + 1
+        and identical(@past[..@past.size - 1], old @past)
+        and identical(@past[@past.size - 1].value, old @found.sheet)
+    }
+  }
 
 // Saving relies on this: the revision never goes back, and moves whenever the worksheet changes.
 pub spec fn App.counts_changes_since(self, before: App) -> Bool {
@@ -92,6 +102,12 @@ fn App.commit(edit self, take next: Frozen<Assessment>) {
 }
 
 pub fn App.undo(edit self) {
+  claim if (old @past).last() is some(earlier) {
+    identical(@found.sheet, earlier.value) and identical(@past, (old @past)[..(old @past).size - 1])
+  } else {
+    identical(@found, old @found) and @past.is_empty()
+  }
+
   earlier = @past.pop() else {
     @notice = "There's nothing to undo."
     return

@@ -45,6 +45,22 @@ pub fn revise(edit sheet: Worksheet, at: Size, entry: Entry) {
 }
 
 fn revise_room(edit sheet: Worksheet, at: Size, room: Room) {
+  // Its hoods and doors follow it to its new name, and nothing else changes.
+  spec was = old sheet
+  spec place = was.rooms[at].place()
+  claim sheet.rooms == was.rooms.with_item_at(at, room) and identical(sheet.cases, was.cases)
+  claim sheet.hoods == was.hoods.map(hood => if :room(hood.room) == place {
+    Hood { ..hood, room: room.name }
+  } else {
+    hood
+  })
+
+  claim sheet.doors == was.doors.map(door => Door {
+    ..door,
+    from: if door.from == place { room.place() } else { door.from },
+    to: if door.to == place { room.place() } else { door.to },
+  })
+
   former = replace(edit sheet.rooms[at], room)
   for edit hood in sheet.hoods {
     if hood.room == former.name { hood.room = room.name }
@@ -57,6 +73,20 @@ fn revise_room(edit sheet: Worksheet, at: Size, room: Room) {
 }
 
 fn revise_hood(edit sheet: Worksheet, at: Size, hood: Hood) {
+  spec was = old sheet
+  claim identical(sheet, Worksheet {
+    ..was,
+    hoods: was.hoods.with_item_at(at, hood),
+    cases: sheet.cases,
+  })
+
+  claim sheet.cases.size == was.cases.size
+  claim every number, case in was.cases {
+    if hood.name == was.hoods[at].name or not case.hoods.has(hood.name) {
+      sheet.cases[number].sash(hood) == case.sash(was.hoods[at])
+    }
+  }
+
   former = replace(edit sheet.hoods[at], hood)
   for edit case in sheet.cases {
     if case.hoods.swap_remove(former.name) is some(sash) { case.hoods[hood.name] = sash }
@@ -74,14 +104,25 @@ pub fn remove(edit sheet: Worksheet, target: Target) {
 
 // Its hoods and doors go with it.
 fn remove_room(edit sheet: Worksheet, at: Size) {
+  spec was = old sheet
+  claim sheet.rooms == was.rooms.without(at)
+  claim sheet.doors == was.doors.filter(door => not door.touches(was.rooms[at].place()))
+  claim sheet.hoods == was.hoods.filter(hood => hood.room != was.rooms[at].name)
+
   room = sheet.rooms.remove(at)
   sheet.doors.retain(door => not door.touches(room.place()))
   while sheet.hoods.find_where(hood => hood.room == room.name) is some(inside) {
+    invariant sheet.hoods.filter(hood => hood.room != room.name)
+      == was.hoods.filter(hood => hood.room != room.name)
+
     remove_hood(edit sheet, inside)
   }
 }
 
 fn remove_hood(edit sheet: Worksheet, at: Size) {
+  spec was = old sheet
+  claim identical(sheet, Worksheet { ..was, hoods: was.hoods.without(at), cases: sheet.cases })
+
   hood = sheet.hoods.remove(at)
   for edit case in sheet.cases { case.hoods.swap_remove(hood.name) }
 }

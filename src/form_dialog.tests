@@ -49,3 +49,10 @@ test "x removes the selected record, and u brings it back" {
   expect screen.press("u").contains("nothing to undo")
   expect not screen.press(down).contains("nothing to undo")
 }
+
+test "a room or a hood can't be renamed into another, which would merge them" {
+  (keys, name) = each(("{down}\r", "Biology"), ("{down}\t\r", "FH-2"))
+  var screen = Screen.new(wing())
+  expect screen.press("{keys}{clear}{name}\r").contains("There's already a")
+  expect screen.app.found.sheet == wing()
+}
