@@ -1,3 +1,4 @@
+import ./plans { Plan }
 import ./samples { wing }
 import ./screen { Screen, clear, down, escape, right }
 import ./worksheet { Worksheet }
@@ -51,6 +52,37 @@ test "any keys leave a worksheet that can be saved, and undone to where it began
 
   for _ in 0..screen.app.revision { screen.app.undo() }
   expect screen.app.found.sheet == start
+}
+
+// Small buildings put the cursor at the ends of lists, and leave some of them empty.
+test "on any building, undo goes back through each change that the keys made" (
+  plan: Plan,
+  choices: [u8; 16],
+) {
+  set_time_limit(120s)
+  var screen = Screen.new(plan.sheet()), history: List<Worksheet> = [plan.sheet()]
+  screen.press("")
+  for choice in choices {
+    // Only these keys do anything here, so few choices are wasted.
+    events = screen.session.active_events()
+    (revision, event) = (screen.app.revision, events[choice % events.size])
+    screen.session.send_event(event)
+    screen.press("")
+    sheet = screen.app.found.sheet
+    if screen.app.revision == revision {
+      expect history.last() == sheet
+    } else if event is :key(:char('u'), _) {
+      _ = history.pop()
+      expect history.last() == sheet
+    } else {
+      history.push(sheet)
+    }
+  }
+
+  for sheet in reverse history {
+    expect screen.app.found.sheet == sheet
+    screen.app.undo()
+  }
 }
 
 test "every page and dialog can be drawn on a tiny screen" {
