@@ -57,6 +57,8 @@ fn autosave(edit state: State) {
 }
 
 fn save_report(edit state: State, path: Path) {
+  claim before storage.save_report(_, text, _) { text == report.text(old state.app.found.value) }
+
   storage.save_report(path, report.text(state.app.found.value), state.file) catch e {
     state.app.notice = "The report wasn't saved: {e.reason}"
     return

@@ -75,6 +75,17 @@ pub fn WorksheetFile.save(edit self, sheet: Worksheet) {
 }
 
 pub fn save_report(path: Path, text: Str, source: WorksheetFile) {
+  claim before io.save(target, _, _) {
+    io.is_within(target, source.path) returned false
+      and io.is_same_file(target, source.path) returned false
+  }
+
+  claim if succeeds {
+    any io.save(target, bytes, _) returned _ { target.bytes == path.bytes and bytes == text.bytes }
+  }
+
+  claim never uses files except [files.read, io.save]
+
   {
     // A new worksheet has no file yet, and only `is_within` sees through two spellings of that.
     if io.is_within(path, source.path) or io.is_same_file(path, source.path) {

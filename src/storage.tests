@@ -1,3 +1,4 @@
+import file_details
 import sim
 import system { FakeDisk }
 import tasks
@@ -52,4 +53,33 @@ test "a save that failed partway isn't taken for someone else's change" {
 
   file.save(wing_with_supply(2))
   expect holds(wing_with_supply(2))
+}
+
+test "a file that someone else made meanwhile is left alone, and a deleted one is made again" {
+  var file = open("wing.json").0
+  Fs.files["wing.json"] = copy wing_json
+  expect file.save(wing_with_supply(1)) fails io.Error { reason: :changed, .. }
+  expect Fs.files["wing.json"] == wing_json
+
+  io.remove("wing.json")
+  file.save(wing_with_supply(1))
+  expect holds(wing_with_supply(1))
+}
+
+test "someone else's return to an earlier version counts as their change" {
+  var file = open("wing.json").0
+  file.save(wing())
+  file.save(wing_with_supply(1))
+  io.save("wing.json", wing().to_json())
+  expect file.save(wing_with_supply(2)) fails io.Error { reason: :changed, .. }
+}
+
+test "the report isn't saved through a link to the worksheet" {
+  io.save("wing.json", wing().to_json())
+  file_details.make_symlink("wing.json", "report.txt")
+  expect save_report("report.txt", "PASS", open("wing.json").0) fails Unusable {
+    reason: "it would replace the worksheet",
+  }
+
+  expect holds(wing())
 }
