@@ -1,5 +1,5 @@
 import ./samples { wing }
-import ./screen { Screen, clear, down, escape, right }
+import ./screen { Screen, clear, down, escape, left, right }
 import ./worksheet { Door, Hood, Room, Worksheet }
 
 test "a corridor and a laboratory are entered from nothing" {
@@ -31,6 +31,12 @@ test "a door that's revised from one side changes on the other" {
   var screen = Screen.new(wing())
   screen.press("\t\t{down}\r\t\t\t\t{clear}10\r")
   expect screen.press("\t{down}").contains("D-101 from Corridor 10 -30.00")
+}
+
+test "Left and Right step through a door's sides in opposite ways" {
+  var screen = Screen.new(wing())
+  expect screen.press("d\t{left}").contains("◂ Store ▸")
+  expect screen.press("{right}{right}{right}").contains("◂ Chemistry ▸")
 }
 
 test "a second door between the same rooms is pointed out" {

@@ -13,6 +13,11 @@ test "a preview shows the effect of a supply, and Esc leaves the worksheet as it
   expect screen.app.found.sheet == wing() and screen.app.revision == 0
 }
 
+test "the pressure that it compares is the selected case's" {
+  var screen = Screen.new(wing())
+  expect screen.press("{down}cp250").contains("Pressure in All open: -12.90 → -16.40 Pa")
+}
+
 test "steps find where a door turns, Enter applies that, and u undoes it" {
   var screen = Screen.new(wing())
   expect screen.press("{down}p---").contains("REVERSED 0.00 NO FLOW")

@@ -6,6 +6,7 @@ import ./worksheet { Worksheet }
 
 pub const down = "\x1b[B"
 pub const right = "\x1b[C"
+pub const left = "\x1b[D"
 pub const escape = "\x1b"
 pub const clear = "\x15"
 

@@ -19,7 +19,13 @@ pub table verdict_style(result_of_door: Verdict) -> Style {
   :steady or :swings     => Style {}
 }
 
+claim every result_of_door: Verdict {
+  (verdict_style(result_of_door) == good) == (result_of_door is :passes)
+}
+
 pub fn outcome_style(found: Assessment) -> Style {
+  claim (result == good) == (found.outcome() is :pass)
+
   match found.outcome() {
     :pass => good
     :failure => bad
