@@ -7,6 +7,8 @@ import ./wording { amount }
 import ./worksheet { Case }
 
 pub fn show(edit app: App) {
+  claim app.counts_changes_since(old app)
+
   ui.row(height: :fill, () => {
     case_list(edit app)
     ui.column(width: :fill, () => {

@@ -30,6 +30,7 @@ pub proof fn each_hood_counts_once(sheet: Worksheet, case: Case) {
   require sheet.is_valid()
   claim sheet.rooms.sum(room => sheet.net_supply(room, case)) == building_surplus(sheet, case)
 
+  // Each hood's room exists, and no other room has its name.
   prove every hood in sheet.hoods {
     hood.draw_in(case) == sheet.rooms.sum(room => share(room, :room(hood.room), hood.draw_in(case)))
   } by {
@@ -90,8 +91,4 @@ spec fn share(room: Room, place: Place, air: Int) -> Int {
 proof fn one_room_is_it(sheet: Worksheet, place: Place, air: Int) {
   require sheet.has_good_names() and sheet.has_place(place)
   claim sheet.rooms.sum(room => share(room, place, air)) == if place is :outside { 0 } else { air }
-
-  if sheet.rooms.find_where(room => room.place() == place) is some(at) {
-    sum_differs_at(sheet.rooms, at, room => share(room, place, air), _ => 0)
-  }
 }

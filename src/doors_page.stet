@@ -7,6 +7,8 @@ import ./widgets { Row, name_column, number_column, row_table, verdict_style }
 import ./wording { amount, required_way, solved }
 
 pub fn show(edit app: App) {
+  claim app.counts_changes_since(old app)
+
   count = app.found.sheet.doors.size
   if count == 0 {
     return widgets.empty_panel("No doors", "Press 1 for the rooms, and then d to add a door.")

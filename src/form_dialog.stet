@@ -6,6 +6,8 @@ import ./form { Choice, Form }
 import ./widgets
 
 pub fn show(edit app: App) {
+  claim app.counts_changes_since(old app)
+
   title = app.form?.title else return
   ui.dialog("form", title, width: :fixed(60), gap: 1, () => {
     if edit app.form is some(open) and fields(edit open) { app.submit_form() }

@@ -12,6 +12,8 @@ import ./worksheet { Amount }
 const steps = [('+', 10), ('-', -10), ('>', 1), ('<', -1)]
 
 pub fn show(edit app: App) {
+  claim app.counts_changes_since(old app)
+
   shown = app.preview else return
   room = app.found.sheet.rooms[shown.room]
   ui.dialog(

@@ -15,6 +15,8 @@ const welcome = """
   """
 
 pub fn show(edit app: App) {
+  claim app.counts_changes_since(old app)
+
   ui.row(height: :fill, () => {
     room_list(edit app)
     ui.column(width: :fill, () => {

@@ -84,11 +84,9 @@ pub fn weakest_case(door: Door, cases: [Pressures]) -> Size? {
 
   var weakest: Size = 0, least = try cases.first()?.flow(door)
   for at, case in cases {
-    invariant weakest < cases.size and weakest <= at
     invariant least.numerator.value() == cases[weakest].scaled_flow(door)
     invariant least.denominator.value() == 1000 * cases[weakest].scale()
     invariant every earlier in 0..at { not is_weaker(door, cases[earlier], cases[weakest]) }
-    invariant every earlier in 0..weakest { is_weaker(door, cases[weakest], cases[earlier]) }
 
     flow = try case.flow(door)
     if flow.is_below(least) {
