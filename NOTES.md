@@ -28,9 +28,11 @@
 - The worksheet passes if it has a required door, all such doors pass, and every room has a path to
   outside. If all it lacks is a required door, it's incomplete.
 - Names are unique within their kind, ignoring case. No room may be named Outside.
+- If several cases tie for a door's least flow, the first is named as its weakest.
 - A new worksheet has the cases "All closed" and "All open".
 - A case has a default for its hoods, which covers new hoods and any that weren't switched in it.
 - Removing a room removes its hoods and doors. Undo goes back to the start of the session.
 - A failed save is shown and tried again. If it still fails at the end, the worksheet is printed as
   JSON and the exit code is 1.
+- If the worksheet's file is deleted while it's open, the next change saves it again.
 - Saving the report replaces an earlier one of that name, but never the worksheet.

@@ -72,18 +72,48 @@ A change takes about 0.2 s to solve with 300 rooms and 20 cases, and about 2 s w
 
 ## What's proved, and what isn't
 
-Proved:
-- Given the solved pressures, a door passes exactly when it has a required way, there's a case, and
-  air moves that way in every case. Any reversal gets the verdict REVERSED. The worksheet doesn't
-  pass while a required door fails or a room has no path to outside.
-- A door's flow is its leakage times the pressure difference, and one side's loss is the other's gain.
+The proofs are about calls that return. They don't rule out a panic, after which the screen goes back
+to how it was before that key.
+
+Proved, of the results:
+- A worksheet is accepted exactly when its names are usable and unique, each door has two different
+  sides, and every room or hood that it refers to exists. No other is solved or shown.
+- A room's surplus is its supply, less its exhaust and its own hoods, each open or closed as the case
+  says.
 - A room gets a pressure exactly when leaky doors join it to outside, and the rest are listed.
+- A door's flow is its leakage times the pressure difference, and one side's loss is the other's gain.
+- Each hood and door counts once. So if the rooms balance and all have a path to outside, outside
+  gains just what the supplies leave over after the exhausts and hoods.
+- Given the solved pressures, a door passes exactly when it has a required way, there's a case, and
+  air moves that way in every case. Each other result means just what the table above says.
+- The worksheet fails exactly when a required door doesn't pass or a room has no path to outside.
+  Otherwise it passes if it has a required door, and is incomplete if it hasn't.
+- A door's weakest case is the first with the least flow the required way. That flow is positive
+  exactly when air goes that way in every case.
+- The preview finds that a door breaks exactly when it passes now and then wouldn't, and that it mends
+  in just the opposite case.
+
+Proved, of changes and saving:
 - Trying or discarding a supply leaves the worksheet alone, and applying it changes only that supply.
-- The verdicts, and the report that's kept for the screen, are those of the current worksheet.
+- The verdicts, the report that's kept for the screen and the one that's saved are those of the
+  current worksheet.
+- A renamed room keeps its hoods and doors, and a renamed hood its setting in each case. A removed
+  room takes its own hoods and doors, and no others.
+- Each change adds the worksheet before it to the history, and undo restores the latest of those.
+- Whatever the key, a save is only skipped if the worksheet is the one that was opened or last saved.
+  When the screen closes, the worksheet is saved or else printed. That each change is saved at once,
+  and that a failed save is retried, is only tested.
+- Saving the worksheet only replaces contents that this copy of the program read or wrote. The report
+  is only saved after a check that its path isn't the worksheet's. Nothing else writes a file. These
+  proofs stop at Stet's file calls, which can miss another program's write in the same instant.
 
-Checked on every solve: the pressures balance each room's surplus exactly, with each door counted
-once. The solver itself is only tested, against a plain model.
+Checked on every solve: the pressures balance each room's surplus exactly. The solver itself is only
+tested.
 
-Only tested: adding up a room's surplus, finding a door's weakest case, reading forms and files,
-renaming, removing and undoing, what the screen and the report say, and saving, including crashes, a
-full disk and two copies at once.
+Tested on generated buildings of up to 5 rooms, 6 hoods, 10 doors and 4 cases, against an exact model
+that shares no code with the program (src/model.tests): the pressures and flows, their rounding, every
+figure and finding in the report, and the results on each page and in the preview's table. Renaming,
+removing and undoing are tested on those buildings too.
+
+Only tested otherwise: reading forms and files, which key does what, the layout, and what's in the
+file after a crash, a full disk or two copies at once. A script runs the built program on 310 rooms.
