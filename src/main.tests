@@ -1,4 +1,5 @@
 // These tests run the real main on a fake terminal. Time is simulated, so waiting takes no time.
+import file_details
 import sockets { FakeSignals }
 import system { FakeDisk, FakeEnv, FakeLog, FakeStdin, FakeStdout }
 import unix { FakeTerminal }
@@ -74,6 +75,16 @@ test "the report doesn't take the place of a worksheet that has no file yet" {
   Stdin.after(1s, "s")
   Stdin.after(2s, "rOffice\r10\r5\rq")
   expect main() == 0 and Stdout.out.contains("it would replace the worksheet")
+  expect Worksheet.from_json(Fs.files["wing.json"]).rooms[0].name == "Office"
+}
+
+test "the report doesn't take a new worksheet's place through a link" {
+  run_as_written()
+  Env.arguments = ["wing.json", "--report", "report.txt"]
+  file_details.make_symlink("wing.json", "report.txt")
+  Stdin.after(1s, "s")
+  Stdin.after(2s, "rOffice\r10\r5\rq")
+  expect main() == 0
   expect Worksheet.from_json(Fs.files["wing.json"]).rooms[0].name == "Office"
 }
 
