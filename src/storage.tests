@@ -83,3 +83,43 @@ test "the report isn't saved through a link to the worksheet" {
 
   expect holds(wing())
 }
+
+// All of these lead to wing.json, on a disk that ignores case.
+const spellings: List<Path> = [
+  "wing.json",
+  "./wing.json",
+  "/here/wing.json",
+  "plans/../wing.json",
+  "same/wing.json",
+  "WING.json",
+  "link",
+  "plans/link",
+]
+
+fn make_spellings() {
+  Fs.ignores_case = true
+  io.make_folders("plans")
+  file_details.make_symlink(".", "same")
+  file_details.make_symlink("wing.json", "link")
+  file_details.make_symlink("../link", "plans/link")
+}
+
+test "no name for the worksheet's place can be the report's, whether or not it has a file" {
+  make_spellings()
+  has_file = each(true, false)
+  if has_file { io.save("wing.json", wing_json) }
+  var file = open(each(spellings)).0
+  expect save_report(each(spellings), "PASS", file) fails Unusable { .. }
+  expect io.exists("wing.json") == has_file
+  file.save(wing())
+  expect open("wing.json").1 == wing()
+}
+
+test "the report is saved in another place, whether or not the worksheet has a file" {
+  make_spellings()
+  if each(true, false) { io.save("wing.json", wing_json) }
+  if each(true, false) { io.save("report.txt", "FAIL") }
+  file = open(each(spellings + ["missing/wing.json"])).0
+  save_report("report.txt", "PASS", file)
+  expect io.read_text("report.txt") == "PASS"
+}
