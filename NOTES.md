@@ -35,4 +35,5 @@
 - A failed save is shown and tried again. If it still fails at the end, the worksheet is printed as
   JSON and the exit code is 1.
 - If the worksheet's file is deleted while it's open, the next change saves it again.
-- Saving the report replaces an earlier one of that name, but never the worksheet.
+- Saving the report replaces any file of that name, but never the worksheet. While neither has a file
+  yet, the report is also refused if the two files would have one name, in any case or folder.

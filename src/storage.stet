@@ -1,7 +1,9 @@
 // The worksheet's file and the report's.
 import file_changes
+import file_details
 import io
 import json
+import unicode
 import ./worksheet { Worksheet }
 
 pub data Unusable { reason: Text }
@@ -74,10 +76,22 @@ pub fn WorksheetFile.save(edit self, sheet: Worksheet) {
   @kept = proof_only(sheet)
 }
 
+// The name of the file that a save to this path would make, as a disk that ignores case sees it.
+fn final_name(path: Path) -> Text {
+  target = if io.exists(path) { file_details.resolve_link(path) } else { path }
+  unicode.name_key(target.display().split('/').last() else panic("a split has a last part"))
+}
+
+// Until one of two paths has a file, the system can't say whether they lead to the same one.
+fn may_become_one_file(first: Path, second: Path) -> Bool {
+  io.stat(first) is none and io.stat(second) is none and final_name(first) == final_name(second)
+}
+
 pub fn save_report(path: Path, text: Str, source: WorksheetFile) {
   claim before io.save(target, _, _) {
     io.is_within(target, source.path) returned false
       and io.is_same_file(target, source.path) returned false
+      and may_become_one_file(target, source.path) returned false
   }
 
   claim if succeeds {
@@ -87,9 +101,12 @@ pub fn save_report(path: Path, text: Str, source: WorksheetFile) {
   claim never uses files except [files.read, io.save]
 
   {
-    // A new worksheet has no file yet, and only `is_within` sees through two spellings of that.
     if io.is_within(path, source.path) or io.is_same_file(path, source.path) {
       fail Unusable { reason: "it would replace the worksheet" }
+    }
+
+    if may_become_one_file(path, source.path) {
+      fail Unusable { reason: "it might take the place of the worksheet, which has no file yet" }
     }
 
     io.save(path, text)
