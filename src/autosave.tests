@@ -71,3 +71,14 @@ test "every kind of change is in the file before the next key" with scenarios {
     expect twin.app.found.sheet == wing()
   })
 }
+
+test "my entries outlive a file that's deleted before I quit" with scenarios {
+  scenarios.run(airflow.main, autostart: false, () => {
+    running = start_command("wing.json", has_terminal: true)
+    press(running, "rOffice\r10\r5\r", "! Office")
+    scenarios.remove_file("wing.json")
+    running.type_text("q")
+    expect running.wait_for_exit(1s) == 0
+    expect scenarios.read_file("wing.json")?.contains("Office") == true
+  })
+}
