@@ -82,3 +82,36 @@ test "my entries outlive a file that's deleted before I quit" with scenarios {
     expect scenarios.read_file("wing.json")?.contains("Office") == true
   })
 }
+
+test "whatever happens to the file, quitting keeps my entries and theirs" with scenarios {
+  has_entered = each(true, false)
+  theirs: Text? = each(none, "", wing().to_json())
+  scenarios.run(airflow.main, autostart: false, () => {
+    scenarios.write_file("wing.json", wing_json)
+    running = start_command("wing.json", has_terminal: true)
+    press(running, "", "Corridor")
+    if has_entered { press(running, "rOffice\r10\r5\r", "! Office") }
+    scenarios.remove_file("wing.json")
+    if theirs is some(text) { scenarios.write_file("wing.json", text) }
+    running.type_text("q")
+
+    is_conflict = has_entered and theirs is not none
+    expect running.wait_for_exit(1s) == if is_conflict { 1 } else { 0 }
+    expect running.terminal_output().contains(`"name": "Office"`) == is_conflict
+    if has_entered and theirs is none {
+      expect scenarios.read_file("wing.json")?.contains("Office") == true
+    } else {
+      expect scenarios.read_file("wing.json") == theirs
+    }
+  })
+}
+
+test "a disk that fills up after the last save doesn't spoil the exit" with scenarios {
+  scenarios.run(airflow.main, autostart: false, () => {
+    running = start_command("wing.json", has_terminal: true)
+    press(running, "rOffice\r10\r5\r", "! Office")
+    scenarios.main_host().edit_disk(disk => disk.free_bytes = 0)
+    running.type_text("q")
+    expect running.wait_for_exit(1s) == 0
+  })
+}

@@ -2,6 +2,7 @@
 //
 // A room-by-room ventilation worksheet, which tests the way that air crosses each door.
 import cli
+import file_changes
 import io
 import screen_io { ScreenIo }
 import system
@@ -89,6 +90,17 @@ fn finish(edit state: State, code: u8) -> u8 {
   spec sheet = old state.app.found.sheet
   claim (state.file.keeps(sheet) and result == code)
     or (result == 1 and any Console.print(text) returned _ { text == sheet.to_json() })
+
+  // Once anything has been entered, an earlier save isn't enough: the file has to hold it now.
+  claim if old state.app.revision > 0 {
+    any file_changes.snapshot(path, _) returned seen {
+      path.bytes == (old state.file.path).bytes
+        and seen.bytes is some(bytes)
+        and bytes == sheet.to_json().bytes
+    }
+      or any WorksheetFile.save(_, saved) returned _ { identical(saved, sheet) }
+      or any Console.print(text) returned _ { text == sheet.to_json() }
+  }
 
   save_changes(edit state) catch e {
     Console.print(state.app.found.sheet.to_json())
