@@ -35,5 +35,7 @@
 - A failed save is shown and tried again. If it still fails at the end, the worksheet is printed as
   JSON and the exit code is 1.
 - If the worksheet's file is deleted while it's open, the next change saves it again.
+- Quitting after any change looks at the file once more. If it's gone, it's saved again. If someone
+  else has changed it, it's left alone, the worksheet is printed and the exit code is 1.
 - Saving the report replaces any file of that name, but never the worksheet. While neither has a file
   yet, the report is also refused if the two files would have one name, in any case or folder.

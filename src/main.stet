@@ -25,9 +25,10 @@ Options is cli.Cli { file as "FILE", report as "--report REPORT" }
 const time_to_stop = 5s
 const retry_interval = 2s
 
-type State { app: App, file: WorksheetFile, saved_revision: Int = 0 }
-  // A save is only skipped when the file already has the worksheet as it stands.
-  claim @saved_revision <= @app.revision
+// `saved_revision` is none once the file is found not to hold what was saved.
+type State { app: App, file: WorksheetFile, saved_revision: Int? = 0 }
+  // A save is only skipped when the worksheet is the one that was opened or last saved.
+  claim if @saved_revision is some(saved) { saved <= @app.revision }
   claim if @saved_revision == @app.revision { @file.keeps(@app.found.sheet) }
 
 claim never uses files except [files.read, WorksheetFile.save, storage.save_report]
@@ -100,6 +101,10 @@ fn finish(edit state: State, code: u8) -> u8 {
     }
       or any WorksheetFile.save(_, saved) returned _ { identical(saved, sheet) }
       or any Console.print(text) returned _ { text == sheet.to_json() }
+  }
+
+  if state.app.revision > 0 and not state.file.is_seen_to_hold(state.app.found.sheet) {
+    state.saved_revision = none
   }
 
   save_changes(edit state) catch e {

@@ -44,6 +44,18 @@ fn parse(path: Path, contents: [u8]) -> Worksheet {
   }
 }
 
+// False if the file can't be read, too. A save then says why.
+pub fn WorksheetFile.is_seen_to_hold(self, sheet: Worksheet) -> Bool {
+  claim if result {
+    any file_changes.snapshot(path, _) returned seen {
+      path.bytes == @path.bytes and seen.bytes is some(bytes) and bytes == sheet.to_json().bytes
+    }
+  }
+
+  snapshot = file_changes.snapshot(@path) catch _ { return false }
+  snapshot.bytes is some(bytes) and bytes == sheet.to_json().bytes
+}
+
 // Fails with `changed` if someone else has changed the file.
 pub fn WorksheetFile.save(edit self, sheet: Worksheet) {
   // It only replaces what this copy of the program read or wrote.
