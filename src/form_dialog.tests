@@ -45,6 +45,12 @@ test "a second door between the same rooms is pointed out" {
   expect shown.contains("D-102 and D-9 join the same places. Both count.")
 }
 
+test "a second door is pointed out after another pair, and from another room" {
+  var screen = Screen.new(wing())
+  screen.press(each("dD-8\rche\rcor\r\r5\r", down.repeat(3)))
+  expect screen.press("dD-9\rbio\rcor\r\r5\r").contains("D-102 and D-9 join the same places.")
+}
+
 test "x removes the selected record, and u brings it back" {
   var screen = Screen.new(wing())
   expect screen.press("{down}{down}\tx").contains("Removed hood FH-3.")
