@@ -1,3 +1,4 @@
+import ./plans { DoorPlan, Plan, Steps, side_name }
 import ./samples { wing }
 import ./screen { Screen, clear, down, escape, left, right }
 import ./worksheet { Door, Hood, Room, Worksheet }
@@ -49,6 +50,27 @@ test "a second door is pointed out after another pair, and from another room" {
   var screen = Screen.new(wing())
   screen.press(each("dD-8\rche\rcor\r\r5\r", down.repeat(3)))
   expect screen.press("dD-9\rbio\rcor\r\r5\r").contains("D-102 and D-9 join the same places.")
+}
+
+test "an entered door is pointed out exactly when another joins the same places" (
+  plan: Plan,
+  entered: DoorPlan,
+  steps: Steps,
+  is_new: Bool,
+) {
+  var screen = Screen.large(plan.sheet()), others: List<DoorPlan> = copy plan.doors
+  if is_new or others.is_empty() {
+    screen.press("{down.repeat(steps)}d")
+  } else {
+    screen.press("3{down.repeat(steps)}\r{clear}")
+    _ = others.remove(min(steps, others.size - 1))
+  }
+
+  (from, to) = plan.sides_of(entered)
+  shown = screen.press("New\t{side_name(from)}\t{side_name(to)}\t\t{clear}5\r")
+  has_twin = others.any(door => [(from, to), (to, from)].has(plan.sides_of(door)))
+  expect screen.app.found.sheet.doors.any(door => door.name == "New")
+  expect shown.contains("and New join the same places.") == has_twin
 }
 
 test "x removes the selected record, and u brings it back" {
