@@ -5,7 +5,8 @@ import ./form { BadAmount, Form }
 import ./pressures { Pressures }
 import ./preview { Preview }
 import ./report
-import ./worksheet { Amount, Problem, Worksheet }
+import ./wording
+import ./worksheet { Amount, Door, Problem, Worksheet }
 
 // The page that's showing, and the selected row of each list.
 pub data Cursor {
@@ -151,6 +152,16 @@ fn App.enter(edit self, entry: Entry, at: Size?) {
   // A new room or case is selected, ready for its details.
   if at is none and entry is :room(_) { @cursor.room = @found.sheet.rooms.size - 1 }
   if at is none and entry is :case(_) { @cursor.case = @found.sheet.cases.size - 1 }
+  if entry is :door(door) and twin_of(door, @found.sheet.doors) is some(twin) {
+    @notice = wording.twin_warning(twin.name, door.name)
+  }
+}
+
+// Another door between the same places, which may be this one seen from its other side.
+fn twin_of(door: Door, doors: [Door]) -> Door? {
+  doors.first_where(other => {
+    other.name != door.name and other.touches(door.from) and other.touches(door.to)
+  })
 }
 
 pub fn App.remove(edit self, target: Target) {

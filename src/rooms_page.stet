@@ -3,7 +3,7 @@ import extra/term_ui as ui
 import ./app { App }
 import ./edits { Target }
 import ./widgets { Row, name_column, number_column, positions_where, row_table, verdict_style }
-import ./wording { amount, solved, thousandths }
+import ./wording { amount, solved, thousandths, twin_warning }
 import ./worksheet { Door, Hood, Place, Room }
 
 const welcome = """
@@ -91,7 +91,7 @@ fn air_panel(app: App, room: Room) {
     }
 
     if twin_doors(sheet.doors, room.place()) is some((first, second)) {
-      ui.text("{first} and {second} join the same places. Both count.", style: widgets.doubtful)
+      ui.text(twin_warning(first, second), style: widgets.doubtful)
     }
   })
 }
