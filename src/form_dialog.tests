@@ -1,6 +1,6 @@
 import ./plans { DoorPlan, Plan, Steps, side_name }
 import ./samples { wing }
-import ./screen { Screen, clear, down, escape, left, right }
+import ./screen { Screen, back_tab, backspace, clear, down, escape, left, right }
 import ./worksheet { Door, Hood, Room, Worksheet }
 
 test "a corridor and a laboratory are entered from nothing" {
@@ -38,6 +38,25 @@ test "Left and Right step through a door's sides in opposite ways" {
   var screen = Screen.new(wing())
   expect screen.press("d\t{left}").contains("◂ Store ▸")
   expect screen.press("{right}{right}{right}").contains("◂ Chemistry ▸")
+}
+
+const room_names: List<Text> = ["101", "102", "110", "201", "ΑΙΘΟΥΣΑ 1", "ΑΙΘΟΥΣΑ 2"]
+
+// Has the focus on a new door's first side.
+fn screen_at_side_picker() -> Screen {
+  var screen = Screen.new(Worksheet {
+    ..Worksheet.new(),
+    rooms: room_names.map(name => Room { name, supply: 0, exhaust: 0 }),
+  })
+
+  screen.press("d\t")
+  screen
+}
+
+test "a side's name can be corrected as it's typed" {
+  var screen = screen_at_side_picker()
+  keys = each("101{backspace}2", "1{clear}102", "1\t{back_tab}102")
+  expect screen.press(keys).contains("From ◂ 102 ▸")
 }
 
 test "a second door between the same rooms is pointed out" {

@@ -8,6 +8,8 @@ pub const down = "\x1b[B"
 pub const right = "\x1b[C"
 pub const left = "\x1b[D"
 pub const escape = "\x1b"
+pub const back_tab = "\x1b[Z"
+pub const backspace = "\x7f"
 pub const clear = "\x15"
 
 pub data Screen { app: App, session: ui.Session }
