@@ -59,6 +59,25 @@ test "a side's name can be corrected as it's typed" {
   expect screen.press(keys).contains("From ◂ 102 ▸")
 }
 
+test "typing a room's whole name picks it, whatever was typed and taken back" {
+  set_time_limit(120s)
+  name = each(room_names)
+
+  // The start of a name, a whole one, and letters that are in none.
+  mistake = each("", "1", "20", "110", "x", "1x")
+  erased = mistake + backspace.repeat(mistake.size)
+  attempts: List<Text> = [
+    "{mistake}{clear}{name}",
+    "{mistake}\t{back_tab}{name}",
+    "{mistake}{right}{name}",
+    name.char_list().map(char => "{erased}{char}").join("") + erased,
+  ]
+  for keys in attempts {
+    var screen = screen_at_side_picker()
+    expect screen.press(keys).contains("From ◂ {name} ▸")
+  }
+}
+
 test "a second door between the same rooms is pointed out" {
   var screen = Screen.new(wing())
   shown = screen.press("dD-9\rbio\rcor\r\r5\r")
