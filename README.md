@@ -50,7 +50,8 @@ Name a file that doesn't exist to start a new worksheet. Each change is saved as
 | `c` | Show the next case's pressures and flows |
 | `s`, `q` | Save the report, and quit |
 
-In a door's form, pick each side with Left and Right, or by typing its name.
+In a door's form, pick each side with Left and Right, or by typing its name. Backspace takes back a
+letter, and Ctrl-U starts the name again.
 
 ## The model
 

@@ -4,7 +4,7 @@ import ./edits { Entry }
 import ./wording
 import ./worksheet { Amount, Case, Door, Hood, Place, Room, Sash, Thousandths, Worksheet }
 
-// `typed` is the start of an option's name, as far as it has been typed.
+// `typed` is what has been typed to pick an option, with any slips.
 pub data Choice { options: List<Text>, selected: Size, typed: Text = "" }
 
 pub type Input = text(Text) | choice(Choice)
@@ -30,16 +30,29 @@ pub fn Choice.step(edit self, by: Int) {
   @typed.clear()
 }
 
-// Picks the option that's being typed. A letter that matches none starts a new name.
 pub fn Choice.type_char(edit self, char: Char) {
-  attempts: List<Text> = ["{@typed}{char}", "{char}"]
-  names = @options.map(option => unicode.lower(option))
-  for attempt in attempts {
-    start = unicode.lower(attempt)
-    @selected =
-      names.find(start) else names.find_where(name => name.starts_with(start)) else continue
-    @typed = attempt
-    return
+  @typed.push_char(char)
+  @pick_typed()
+}
+
+pub fn Choice.erase_char(edit self) {
+  _ = @typed.pop()
+  @pick_typed()
+}
+
+// Picks the option that's being typed. A letter that matches none starts a new name if it can, and
+// is otherwise skipped.
+fn Choice.pick_typed(edit self) {
+  names = @options.map(option => unicode.fold_simple(option))
+  var matched = ""
+  for char in unicode.fold_simple(@typed).chars {
+    attempts: List<Text> = ["{matched}{char}", "{char}"]
+    for start in attempts {
+      @selected =
+        names.find(start) else names.find_where(name => name.starts_with(start)) else continue
+      matched = start
+      break
+    }
   }
 }
 

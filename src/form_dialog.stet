@@ -45,9 +45,12 @@ fn fields(edit open: Form) -> Bool {
 fn picker(name: Str, edit choice: Choice) -> Bool {
   var is_entered = false
   ui.control(name, has_focus => {
+    if ui.has_changed("focus", "{has_focus}") { choice.typed.clear() }
     ui.label("◂ {choice.options[choice.selected]} ▸", style: Style { reverse: has_focus })
     if ui.is_pressed(:left) { choice.step(-1) }
     if ui.is_pressed(:right) { choice.step(1) }
+    if ui.is_pressed(:backspace) { choice.erase_char() }
+    if ui.is_pressed(:char('u'), mods: :ctrl) { choice.typed.clear() }
     is_entered = ui.is_pressed(:enter)
     ui.on_event(event => {
       :key(:char(char), :plain) = event else return false
