@@ -78,6 +78,8 @@ pub fn App.new(take sheet: Worksheet) -> App {
 pub fn App.pressures(self) -> read Pressures? { @found.cases.get(@cursor.case) }
 
 pub fn App.report_lines(edit self) -> Frozen<List<Text>> {
+  claim result.value == lines_of_report(@found.value)
+
   lines = @cached_report else Frozen.of(lines_of_report(@found.value))
   @cached_report = lines
   lines
@@ -181,6 +183,9 @@ pub fn App.toggle_hood(edit self, case: Size, hood: Size) {
 
 pub fn App.start_preview(edit self, room: Size) {
   claim identical(@found, old @found)
+  claim @preview is some(shown)
+    and shown.room == room
+    and shown.supply() == @found.sheet.rooms[room].supply
 
   @typed_supply.clear()
   @cursor.preview_row = 0
@@ -195,7 +200,7 @@ pub fn App.try_supply(edit self, room: Size, supply: Amount) {
 }
 
 pub fn App.discard_preview(edit self) {
-  claim identical(@found, old @found)
+  claim identical(@found, old @found) and @preview is none
 
   @preview = none
 }

@@ -94,6 +94,14 @@ fn revise_hood(edit sheet: Worksheet, at: Size, hood: Hood) {
 }
 
 pub fn remove(edit sheet: Worksheet, target: Target) {
+  spec was = old sheet
+  claim match target.kind {
+    :room => sheet.rooms == was.rooms.without(target.at)
+    :hood => sheet.hoods == was.hoods.without(target.at)
+    :door => sheet.doors == was.doors.without(target.at)
+    :case => identical(sheet.cases, was.cases.without(target.at))
+  }
+
   match target.kind {
     :room => remove_room(edit sheet, target.at)
     :hood => remove_hood(edit sheet, target.at)

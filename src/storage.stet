@@ -28,6 +28,12 @@ pub fn open(path: Path) -> (WorksheetFile, Worksheet) {
     last file_changes.snapshot returned seen and result.0.own_versions == [seen.bytes]
   }
 
+  // A damaged file is never taken for a new worksheet, which the next save would put in its place.
+  claim if succeeds {
+    (last file_changes.snapshot returned seen and seen.bytes is none)
+      or (last Worksheet.from_json returned parsed and identical(parsed, result.1))
+  }
+
   snapshot = file_changes.snapshot(path) catch e { fail Unusable { reason: "can't read {e}" } }
   sheet = if snapshot.bytes is some(contents) { parse(path, contents) } else { Worksheet.new() }
   (WorksheetFile { path, own_versions: [snapshot.bytes], kept: proof_only(sheet) }, sheet)
