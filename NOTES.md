@@ -9,6 +9,14 @@
   side.
 - **Does every door have a required way?** No. One can be marked "either way", as for leakage
   through an outer wall. It carries air, but neither passes nor fails.
+- **Should work that can't be saved go to a second file?** For now the screen says "Not saved", and
+  the worksheet is printed at the end. So it's lost if the terminal is closed instead of quitting.
+- **May the report replace any file that `--report` names?** For now it does without asking, even if
+  that's another building's worksheet. It could refuse anything that isn't an earlier report.
+- **What should typing `-5` or `+20` do in the preview?** For now the sign steps by 10, and the digits
+  go on the end, so `-5` turns 300 into 2905. That's shown before Enter. It could mean "5 less".
+- **How large can a building be?** SPEC.md doesn't say. The exact solver suits a few hundred rooms
+  (README.md has times). Thousands would need another solver, or solving in the background.
 
 ## Rules that must always hold
 1. A door passes only if air moves the required way in every listed case. Still air, an unknown flow

@@ -69,7 +69,11 @@ a faint flow and `0.00` is none.
 | UNTESTED | There are no cases |
 | free, swings | The door has no required way. It "swings" if the direction depends on the case |
 
-A change takes about 0.2 s to solve with 300 rooms and 20 cases, and about 2 s with 1,000 rooms.
+The screen waits for a solve at each change, and at each digit of a preview. With 20 cases, that
+takes about 0.2 s for 300 rooms and 2 s for 1,000. If every room also leaks to the one above it, it
+takes about 1 s and 50 s.
+
+The screen is laid out for 80 by 24 or more. On a much smaller one, some lists have no room for rows.
 
 ## What's proved, and what isn't
 
@@ -98,15 +102,18 @@ Proved, of changes and saving:
 - Trying or discarding a supply leaves the worksheet alone, and applying it changes only that supply.
 - The verdicts, the report that's kept for the screen and the one that's saved are those of the
   current worksheet.
-- A renamed room keeps its hoods and doors, and a renamed hood its setting in each case. A removed
-  room takes its own hoods and doors, and no others.
+- A renamed room keeps its hoods and doors, and a renamed hood its setting in each case. A removal
+  takes the record that it's given, and a room takes its own hoods and doors, and no others.
 - Each change adds the worksheet before it to the history, and undo restores the latest of those.
 - Whatever the key, a save is only skipped if the worksheet is the one that was opened or last saved.
-  When the screen closes, the worksheet is saved or else printed. That each change is saved at once,
-  and that a failed save is retried, is only tested.
+  When the screen closes after any change, the worksheet is seen in its file, saved or else printed.
+  Printing is no help if the terminal itself was closed. That each change is saved at once, that a
+  failed save is retried, and that the JSON holds the whole worksheet, is only tested.
+- A file that exists is only opened if it reads as a valid worksheet.
 - Saving the worksheet only replaces contents that this copy of the program read or wrote. The report
-  is only saved after a check that its path isn't the worksheet's. Nothing else writes a file. These
-  proofs stop at Stet's file calls, which can miss another program's write in the same instant.
+  is only saved after a check that its path isn't the worksheet's. That the check sees through links
+  and other spellings is only tested. Nothing else writes a file. These proofs stop at Stet's file
+  calls, which can miss another program's write in the same instant.
 
 Checked on every solve: the pressures balance each room's surplus exactly. The solver itself is only
 tested.
