@@ -1,22 +1,7 @@
 # Notes
 
 ## Open questions
-- **Which units?** SPEC.md names none. Flows are in L/s, pressures in Pa and leakage in L/s per Pa.
-- **Is any flow the right way enough?** SPEC.md gives no least pressure difference, so the faintest
-  flow passes. Each door's weakest case is shown, for the engineer to judge.
-- **May two doors join the same two rooms?** Yes, as many laboratories have two, and each counts
-  once. The form says so when a second is entered, in case it's the first one seen from its other
-  side.
-- **Does every door have a required way?** No. One can be marked "either way", as for leakage
-  through an outer wall. It carries air, but neither passes nor fails.
-- **Should work that can't be saved go to a second file?** For now the screen says "Not saved", and
-  the worksheet is printed at the end. So it's lost if the terminal is closed instead of quitting.
-- **May the report replace any file that `--report` names?** For now it does without asking, even if
-  that's another building's worksheet. It could refuse anything that isn't an earlier report.
-- **What should typing `-5` or `+20` do in the preview?** For now the sign steps by 10, and the digits
-  go on the end, so `-5` turns 300 into 2905. That's shown before Enter. It could mean "5 less".
-- **How large can a building be?** SPEC.md doesn't say. The exact solver suits a few hundred rooms
-  (README.md has times). Thousands would need another solver, or solving in the background.
+None.
 
 ## Rules that must always hold
 1. A door passes only if air moves the required way in every listed case. Still air, an unknown flow
@@ -30,6 +15,11 @@
 7. My entries aren't lost, and a file that's damaged or that someone else changed isn't overwritten.
 
 ## Other rules
+- Flows are in L/s, pressures in Pa and leakage in L/s per Pa.
+- The program serves a few hundred rooms, on a screen of 80 by 24 or more.
+- Any flow the required way passes, however faint.
+- A door can be marked "either way". It carries air, but neither passes nor fails.
+- Two doors may join the same rooms, and each counts once. Entering the second gives a warning.
 - Flows and leakages are 0 or more, with up to three decimals. Anything else is refused, not rounded.
 - A door with a leakage of 0 is airtight. It isn't a path to outside, and it can't pass.
 - Doors between rooms with no path to outside get no flows, even if those rooms balance together.
@@ -41,7 +31,7 @@
 - A case has a default for its hoods, which covers new hoods and any that weren't switched in it.
 - Removing a room removes its hoods and doors. Undo goes back to the start of the session.
 - A failed save is shown and tried again. If it still fails at the end, the worksheet is printed as
-  JSON and the exit code is 1.
+  JSON and the exit code is 1. Unsaved work goes to no second file.
 - If the worksheet's file is deleted while it's open, the next change saves it again.
 - Quitting after any change looks at the file once more. If it's gone, it's saved again. If someone
   else has changed it, it's left alone, the worksheet is printed and the exit code is 1.
