@@ -117,3 +117,16 @@ test "a signal or Ctrl-C doesn't lose what's waiting to be saved" {
   expect Stdout.out.contains("Not saved")
   expect Worksheet.from_json(Fs.files["wing.json"]).rooms[0].name == "Office"
 }
+
+test "the report doesn't replace another building's worksheet" {
+  run_as_written()
+  name = each("b.json", "link.txt")
+  Env.arguments = ["a.json", "--report", name]
+  Fs.files["a.json"] = copy wing_json
+  Fs.files["b.json"] = copy wing_json
+  file_details.make_symlink("b.json", "link.txt")
+  Stdin.after(1s, "s")
+  Stdin.after(2s, "q")
+  expect main() == 0 and Fs.files["b.json"] == wing_json
+  expect Stdout.out.contains("The report wasn't saved") and Stdout.out.contains(name)
+}
