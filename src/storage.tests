@@ -123,3 +123,65 @@ test "the report is saved in another place, whether or not the worksheet has a f
   save_report("report.txt", "PASS", file)
   expect io.read_text("report.txt") == "PASS"
 }
+
+const title = "LABORATORY AIRFLOW BALANCING REPORT"
+
+// Returns each of several names that lead to r.txt.
+fn name_for_report() -> Path {
+  file_details.make_symlink("r.txt", "near.txt")
+  file_details.make_symlink("near.txt", "far.txt")
+  each("r.txt", "near.txt", "far.txt")
+}
+
+// A refusal has to name the file as the user did.
+fn try_reporting(path: Path) -> Bool {
+  save_report(path, "PASS", open("wing.json").0) catch e {
+    expect e.reason.contains(path.display())
+    return false
+  }
+
+  true
+}
+
+test "a file is replaced just if it's empty or its first line is the title" {
+  first: Text = each("", title, title.lower_ascii(), title[..10], "\u{feff}{title}", "\n{title}")
+  ending = each("", "\n", "\r\n", "\r", " \n", "\r\r\n")
+  body: List<u8> = each([], [0xff, 0], copy wing_json)
+  contents = concat([first, ending, body])
+  io.save("r.txt", contents)
+
+  (line, rest) = contents.cut('\n')
+  is_expendable = contents.is_empty() or line == title or (line == "{title}\r" and rest is not none)
+  expect try_reporting(name_for_report()) == is_expendable
+  expect Fs.files["r.txt"] == if is_expendable { "PASS".bytes } else { contents[..] }
+}
+
+test "the report leaves alone what can't be read, or isn't an ordinary file" {
+  match each(0..4) {
+    0 => io.make_folders("r.txt")
+    1 => file_details.make_pipe("r.txt", 0o666)
+    2 => file_details.make_symlink("/dev/null", "r.txt")
+    else => {
+      io.save("r.txt", each("", title))
+      file_details.chmod("r.txt", 0o200)
+    }
+  }
+
+  before = io.stat("r.txt")
+  expect not try_reporting(name_for_report())
+  expect io.stat("r.txt") == before
+}
+
+test "the report is saved where there's no file, even through links" {
+  expect try_reporting(name_for_report())
+  expect Fs.files["r.txt"] == "PASS"
+}
+
+test "when a report and another copy's new worksheet take one name at once, just one is saved" {
+  other = open("b.json").0
+  was_saved = tasks.map(each([true, false], [false, true]), is_report => {
+    if is_report { try_reporting("b.json") } else { try_saving(other, wing()) }
+  })
+
+  expect was_saved.count(saved => saved) == 1
+}
