@@ -13,6 +13,7 @@ None.
 5. A preview changes nothing until I apply it, and then it changes only that supply.
 6. The results on the screen and in the report are those of the worksheet as it stands.
 7. My entries aren't lost, and a file that's damaged or that someone else changed isn't overwritten.
+8. Saving a report never destroys anything but an earlier report.
 
 ## Other rules
 - Flows are in L/s, pressures in Pa and leakage in L/s per Pa.
@@ -35,5 +36,8 @@ None.
 - If the worksheet's file is deleted while it's open, the next change saves it again.
 - Quitting after any change looks at the file once more. If it's gone, it's saved again. If someone
   else has changed it, it's left alone, the worksheet is printed and the exit code is 1.
-- Saving the report replaces any file of that name, but never the worksheet. While neither has a file
-  yet, the report is also refused if the two files would have one name, in any case or folder.
+- A file that holds just the report's title, with no line ending, counts as an earlier report.
+- The report never replaces the worksheet. While neither has a file yet, the report is also refused
+  if the two files would have one name, in any case or folder.
+- The report is saved through a link that `--report` names, unless that leads out of the current
+  folder. A link that has the report's default name is refused.

@@ -37,7 +37,9 @@ In this example, air escapes from Chemistry when its hoods are closed. Press Dow
 `250` to see that less supply mends it. Enter applies that, `s` saves the report and `q` quits.
 
 Name a file that doesn't exist to start a new worksheet. Each change is saved as you make it. Without
-`--report`, the report on NAME.json is saved as NAME-report.txt in the current folder.
+`--report`, the report on NAME.json is saved as NAME-report.txt in the current folder. `s` only
+replaces a file that's empty, or whose first line is exactly the report's title. It leaves anything
+else alone, including what can't be read or isn't an ordinary file, and says why.
 
 | Key | What it does |
 |-|-|

@@ -115,3 +115,34 @@ test "a disk that fills up after the last save doesn't spoil the exit" with scen
     expect running.wait_for_exit(1s) == 0
   })
 }
+
+test "the report replaces an empty file, and then an earlier report" with scenarios {
+  scenarios.run(airflow.main, autostart: false, () => {
+    scenarios.write_file("a.json", wing_json)
+    scenarios.write_file("r.txt", "")
+    running = start_command("a.json --report r.txt", has_terminal: true)
+    press(running, "s", "Saved the report as r.txt")
+    press(running, "{down}p250\r", "Supply 250")
+    press(running, "s", "Saved the report as r.txt")
+    saved = scenarios.read_file("r.txt") else panic("there's a report")
+    expect saved.words().list().join(" ").contains("D-101 Corridor → Chemistry 20 pass +20.00")
+  })
+}
+
+test "the report's file is judged afresh at each s" with scenarios {
+  scenarios.run(airflow.main, autostart: false, () => {
+    scenarios.write_file("a.json", wing_json)
+    running = start_command("a.json", has_terminal: true)
+    press(running, "s", "Saved the report as ./a-report.txt")
+    saved = scenarios.read_file("a-report.txt") else panic("there's a report")
+
+    scenarios.write_file("a-report.txt", "Site notes")
+    press(running, "s", "The report wasn't saved: it would replace a file that isn't a report")
+    press(running, "", "a-report.txt")
+    expect scenarios.read_file("a-report.txt") == "Site notes"
+
+    scenarios.remove_file("a-report.txt")
+    press(running, "s", "Saved the report")
+    expect scenarios.read_file("a-report.txt") == saved
+  })
+}

@@ -5,6 +5,8 @@ import ./verdict { Verdict, weakest_case }
 import ./wording { amount, destination, required_way, solved, thousandths }
 import ./worksheet { Worksheet }
 
+pub const heading = "LABORATORY AIRFLOW BALANCING REPORT"
+
 const model = """
   Flows are in L/s, pressures in Pa above outside, and leakage in L/s per Pa.
   A door's flow is its leakage times the pressure difference across it, and is
@@ -113,7 +115,7 @@ fn case_tables(found: Assessment, at: Size) -> Text {
 }
 
 pub fn text(found: Assessment) -> Text {
-  var report = "LABORATORY AIRFLOW BALANCING REPORT\n\n{found.summary()}\n\n{model}"
+  var report = "{heading}\n\n{found.summary()}\n\n{model}"
   report.add(section("Findings", findings(found)))
   report.add(section("Doors", door_table(found)))
   report.add(section("Hoods", hood_table(found.sheet)))

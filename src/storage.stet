@@ -4,6 +4,7 @@ import file_details
 import io
 import json
 import unicode
+import ./report
 import ./worksheet { Worksheet }
 
 pub data Unusable { reason: Text }
@@ -105,29 +106,70 @@ fn may_become_one_file(first: Path, second: Path) -> Bool {
   io.stat(first) is none and io.stat(second) is none and final_name(first) == final_name(second)
 }
 
+spec fn is_empty_or_report(contents: [u8]) -> Bool {
+  contents.is_empty()
+    or contents == "LABORATORY AIRFLOW BALANCING REPORT"
+    or contents.starts_with("LABORATORY AIRFLOW BALANCING REPORT\n")
+    or contents.starts_with("LABORATORY AIRFLOW BALANCING REPORT\r\n")
+}
+
+fn refusal(path: Path, reason: Str) -> Unusable {
+  Unusable { reason: "{reason} ({path.display()})" }
+}
+
+fn check_replaceable(path: Path, contents: [u8]) {
+  claim succeeds == is_empty_or_report(contents)
+
+  is_report = contents.strip_prefix(report.heading) is some(rest)
+    and (rest.is_empty() or rest.starts_with("\n") or rest.starts_with("\r\n"))
+  if not (is_report or contents.is_empty()) {
+    fail refusal(path, "it would replace a file that isn't a report")
+  }
+}
+
+// Enough of an ordinary file to hold the report's first line. Fails for any other kind of file.
+fn read_start(path: Path) -> List<u8> {
+  var start = List<u8>()
+  file = file_details.open_regular_file(path)
+  file.read_with(max_bytes: "{report.heading}\r\n".size, chunk => start.extend(chunk))
+  start
+}
+
 pub fn save_report(path: Path, text: Str, source: WorksheetFile) {
-  claim before io.save(target, _, _) {
+  // It never destroys anything but an earlier report.
+  claim before file_changes.Snapshot.replace_if_unchanged(seen, _, _, _) {
+    if seen.bytes is some(contents) { is_empty_or_report(contents) }
+  }
+
+  claim before file_changes.Snapshot.replace_if_unchanged(_, target, _, _) {
     io.is_within(target, source.path) returned false
       and io.is_same_file(target, source.path) returned false
       and may_become_one_file(target, source.path) returned false
   }
 
   claim if succeeds {
-    any io.save(target, bytes, _) returned _ { target.bytes == path.bytes and bytes == text.bytes }
+    any file_changes.Snapshot.replace_if_unchanged(_, target, bytes, _) returned _ {
+      target.bytes == path.bytes and bytes == text.bytes
+    }
   }
 
-  claim never uses files except [files.read, io.save]
+  claim never uses files except [files.read, file_changes.Snapshot.replace_if_unchanged]
 
   {
     if io.is_within(path, source.path) or io.is_same_file(path, source.path) {
-      fail Unusable { reason: "it would replace the worksheet" }
+      fail refusal(path, "it would replace the worksheet")
     }
 
     if may_become_one_file(path, source.path) {
-      fail Unusable { reason: "it might take the place of the worksheet, which has no file yet" }
+      fail refusal(path, "it might take the place of the worksheet, which has no file yet")
     }
 
-    io.save(path, text)
+    // This comes first so that a pipe isn't waited for, and a huge file isn't read whole.
+    if io.stat(path) is not none { check_replaceable(path, read_start(path)) }
+
+    snapshot = file_changes.snapshot(path)
+    if snapshot.bytes is some(contents) { check_replaceable(path, contents) }
+    snapshot.replace_if_unchanged(path, text)
   } catch io.Error(e) {
     fail Unusable { reason: "{e}" }
   }

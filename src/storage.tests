@@ -6,6 +6,8 @@ import ./samples { wing, wing_json }
 
 with Fs, Disk, FileInfo, FileControl = FakeDisk.new()
 
+const title = "LABORATORY AIRFLOW BALANCING REPORT"
+
 fn wing_with_supply(supply: worksheet.Amount) -> Worksheet {
   var sheet = wing()
   sheet.rooms[0].supply = supply
@@ -78,7 +80,7 @@ test "the report isn't saved through a link to the worksheet" {
   io.save("wing.json", wing().to_json())
   file_details.make_symlink("wing.json", "report.txt")
   expect save_report("report.txt", "PASS", open("wing.json").0) fails Unusable {
-    reason: "it would replace the worksheet",
+    reason: "it would replace the worksheet (report.txt)",
   }
 
   expect holds(wing())
@@ -118,13 +120,11 @@ test "no name for the worksheet's place can be the report's, whether or not it h
 test "the report is saved in another place, whether or not the worksheet has a file" {
   make_spellings()
   if each(true, false) { io.save("wing.json", wing_json) }
-  if each(true, false) { io.save("report.txt", "FAIL") }
+  if each(true, false) { io.save("report.txt", "{title}\n\nFAIL") }
   file = open(each(spellings + ["missing/wing.json"])).0
   save_report("report.txt", "PASS", file)
   expect io.read_text("report.txt") == "PASS"
 }
-
-const title = "LABORATORY AIRFLOW BALANCING REPORT"
 
 // Returns each of several names that lead to r.txt.
 fn name_for_report() -> Path {
