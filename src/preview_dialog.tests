@@ -1,7 +1,7 @@
 import ./model { Model, thousandths_text }
 import ./plans { Plan, Quantity, Steps }
 import ./samples { wing }
-import ./screen { Screen, down, escape }
+import ./screen { Screen, backspace, down, escape }
 
 test "a preview shows the effect of a supply, and Esc leaves the worksheet as it was" {
   var screen = Screen.new(wing())
@@ -77,4 +77,15 @@ test "the comparison is the model's, with the worst news first" (
   expect screen.app.found.sheet == plan.sheet()
   screen.press("\r")
   expect screen.app.found.sheet == tried.sheet()
+}
+
+test "a signed entry is a change to the worksheet's supply" {
+  var screen = Screen.new(wing())
+  less = screen.press("{down}p-5")
+  expect less.contains("Supply: 300 → 295 L/s") and less.contains("(L/s): -5 ")
+  expect less.contains("+8.90 → +8.55") and less.contains("D-101 -30.00 REVERSED -25.00")
+  more = screen.press("{backspace}{backspace}+20")
+  expect more.contains("Supply: 300 → 320 L/s") and more.contains("+8.90 → +10.30")
+  screen.press(escape)
+  expect screen.app.found.sheet == wing()
 }
