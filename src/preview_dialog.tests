@@ -1,7 +1,8 @@
 import ./model { Model, thousandths_text }
 import ./plans { Plan, Quantity, Steps }
-import ./samples { wing }
-import ./screen { Screen, backspace, down, escape }
+import ./samples { building, wing }
+import ./screen { Screen, backspace, clear, down, escape }
+import ./worksheet { Thousandths }
 
 test "a preview shows the effect of a supply, and Esc leaves the worksheet as it was" {
   var screen = Screen.new(wing())
@@ -88,4 +89,57 @@ test "a signed entry is a change to the worksheet's supply" {
   expect more.contains("Supply: 300 → 320 L/s") and more.contains("+8.90 → +10.30")
   screen.press(escape)
   expect screen.app.found.sheet == wing()
+}
+
+type Sign = unsigned | plus | minus
+type Units = Int where 0 <= it <= 400_000
+
+table Step | key: Str | units: Int {
+  ten_up   | "]"      | 10_000
+  ten_down | "["      | -10_000
+  one_up   | ">"      | 1000
+  one_down | "<"      | -1000
+}
+
+type Move = step(Step) | entry(Sign, Units)
+type Moves = List<Move> where it.size <= 5
+
+test "any steps and entries preview what they mean, and Enter applies that or nothing" (
+  start: Units,
+  moves: Moves,
+) {
+  set_time_limit(120s)
+  var screen = Screen.new(building([("Lab", Thousandths.units(start), 0)], []))
+  var shown = screen.press("p"), meant: Int = start, typed = ""
+  for move in moves {
+    match move {
+      :step(step) => {
+        meant = max(meant + step.units, 0)
+        typed = ""
+        shown = screen.press(step.key)
+        expect shown.contains("(L/s): {thousandths_text(meant)} ")
+      }
+      :entry(sign, units) => {
+        (prefix, total) = match sign {
+          :unsigned => ("", Int(units))
+          :plus => ("+", start + units)
+          :minus => ("-", start - units)
+        }
+
+        // An earlier entry has to be taken back, but a stepped number doesn't.
+        if not typed.is_empty() { screen.press(clear) }
+        meant = total
+        typed = "{prefix}{thousandths_text(units)}"
+        shown = screen.press(typed)
+        expect shown.contains("(L/s): {typed} ")
+      }
+    }
+
+    expect shown.contains("below 0") == (meant < 0)
+    if meant < 0 { break }
+    expect shown.contains("Supply: {thousandths_text(start)} → {thousandths_text(meant)} L/s")
+  }
+
+  expect screen.press("\r").contains("Preview") == (meant < 0)
+  expect screen.app.found.sheet.rooms[0].supply.units == if meant < 0 { start } else { meant }
 }
