@@ -14,6 +14,7 @@ None.
 6. The results on the screen and in the report are those of the worksheet as it stands.
 7. My entries aren't lost, and a file that's damaged or that someone else changed isn't overwritten.
 8. Saving a report never destroys anything but an earlier report.
+9. Enter in the preview applies exactly the supply that the "Supply" line shows, or nothing at all.
 
 ## Other rules
 - Flows are in L/s, pressures in Pa and leakage in L/s per Pa.
@@ -31,6 +32,10 @@ None.
 - A new worksheet has the cases "All closed" and "All open".
 - A case has a default for its hoods, which covers new hoods and any that weren't switched in it.
 - Removing a room removes its hoods and doors. Undo goes back to the start of the session.
+- While the preview's entry is refused, it goes on showing the last supply that wasn't, and a step
+  starts from that. A step past the largest supply, 9,223,372,036,854,775.807, is refused too.
+- A paste straight after a step begins a new entry, and scrolling the doors in between makes no
+  difference. After any other key, such as Backspace or Left, typing edits the stepped number.
 - A failed save is shown and tried again. If it still fails at the end, the worksheet is printed as
   JSON and the exit code is 1. Unsaved work goes to no second file.
 - If the worksheet's file is deleted while it's open, the next change saves it again.

@@ -55,6 +55,12 @@ else alone, including what can't be read or isn't an ordinary file, and says why
 In a door's form, pick each side with Left and Right, or by typing its name. Backspace takes back a
 letter, and Ctrl-U starts the name again.
 
+In the preview, `250` is a new supply, and `-5` or `+20` is a change to the supply that the worksheet
+has now. A sign alone changes nothing. A change has up to three decimals, and is refused if it would
+take the supply below 0 or above the largest allowed. `]` and `[` step the previewed supply up and
+down by 10, and `>` and `<` by 1, stopping at 0. A digit, point or sign straight after a step begins a
+new entry. Enter applies the supply on the "Supply" line, or nothing while the entry is refused.
+
 ## The model
 
 A door's flow (L/s) is its leakage (L/s per Pa) times the pressure difference across it (Pa). Outside

@@ -5,6 +5,7 @@ import ./form { BadAmount, Form }
 import ./pressures { Pressures }
 import ./preview { Preview }
 import ./report
+import ./supply_field { SupplyField }
 import ./wording
 import ./worksheet { Amount, Door, Problem, Worksheet }
 
@@ -29,7 +30,7 @@ pub type App {
   // The report is only written once it's looked at.
   cached_report: Frozen<List<Text>>? = none,
   pub readonly preview: Preview? = none,
-  pub typed_supply: Text = "",
+  pub supply_field: SupplyField = SupplyField {},
   pub cursor: Cursor = Cursor {},
   pub form: Form? = none,
   // What the last key did, if that isn't plain to see.
@@ -187,7 +188,7 @@ pub fn App.start_preview(edit self, room: Size) {
     and shown.room == room
     and shown.supply() == @found.sheet.rooms[room].supply
 
-  @typed_supply.clear()
+  @supply_field = SupplyField {}
   @cursor.preview_row = 0
   @try_supply(room, @found.sheet.rooms[room].supply)
 }

@@ -1,15 +1,17 @@
 // The dialog that tries another supply, and compares every door before and after.
 import extra/term_ui as ui
+import extra/tui
 import ./app { App }
 import ./assessment { Assessment }
-import ./form
+import ./form { BadAmount }
 import ./preview { Preview }
+import ./supply_field { BadChange, SupplyField }
 import ./widgets { Row, name_column, number_column, row_table }
 import ./wording { amount, solved, thousandths }
 import ./worksheet { Amount }
 
 // Each key, and the L/s that it adds.
-const steps = [('+', 10), ('-', -10), ('>', 1), ('<', -1)]
+const steps = [(']', 10), ('[', -10), ('>', 1), ('<', -1)]
 
 pub fn show(edit app: App) {
   claim app.counts_changes_since(old app)
@@ -26,37 +28,66 @@ pub fn show(edit app: App) {
       supply_input(edit app, shown, room.supply)
       ui.column(() => overview(app, shown))
       comparison(edit app, shown)
-      widgets.key_hints("0-9 type, +/- by 10, >/< by 1, ↑↓ scroll, Enter apply, Esc discard")
+      ui.column(() => {
+        widgets.key_hints("0-9 new supply, +/- type a change, ]/[ step by 10, >/< step by 1")
+        widgets.key_hints("↑↓ scroll, Enter apply, Esc discard")
+      })
+
       if ui.is_pressed(:escape) { app.discard_preview() }
     },
   )
 }
 
-// While nothing is typed, the supply stays as it is.
-fn typed_supply(app: App, current: Amount) -> Amount {
-  if app.typed_supply.is_blank() { current } else { form.read_amount("Supply", app.typed_supply) }
+// Sees each event before the field does, and returns true if it was a step.
+fn handle_step(edit field: SupplyField, previewed: Amount, event: tui.Event) -> Bool {
+  for (key, liters) in steps {
+    if event == :key(:char(key), :plain) {
+      field = SupplyField.stepped(previewed, liters)
+      return true
+    }
+  }
+
+  match event {
+    :key(:char('0'..='9' | '.' | '+' | '-'), :plain) | :paste(_) => if field.is_stepped {
+      field = SupplyField {}
+    }
+    :key(:up | :down | :page_up | :page_down, _) => {}  // These only scroll the doors.
+    else => field.is_stepped = false
+  }
+
+  false
 }
 
 fn supply_input(edit app: App, shown: Preview, current: Amount) {
-  ui.intercept_keys(event => {
-    :key(:char(pressed), :plain) = event else return false
-    (_, step) = steps.first_where(((key, _)) => key == pressed) else return false
+  // Enter applies the preview that's on the screen, and only if that's what the field means.
+  claim if identical(old app.preview, shown) and app.found.sheet != old app.found.sheet {
+    app.found.sheet == shown.trial.sheet
+      and last SupplyField.read returned supply
+      and supply == shown.supply()
+  }
 
-    // Stepping down stops at no supply.
-    app.typed_supply = thousandths(max(i128(shown.supply().units) + step * 1000, 0))
-    true
-  })
+  ui.intercept_keys(event => handle_step(edit app.supply_field, shown.supply(), event))
 
   var is_entered = false
   ui.row(() => {
     ui.label("New supply (L/s): ")
-    is_entered = ui.text_input("supply", edit app.typed_supply, placeholder: amount(current))
+    is_entered = ui.text_input("supply", edit app.supply_field.text, placeholder: amount(current))
   })
 
-  has_changed = ui.has_changed("typed supply", app.typed_supply)
-  supply = typed_supply(app, current) catch e { return ui.text(e.message(), style: widgets.bad) }
-  if has_changed { app.try_supply(shown.room, supply) }
-  if is_entered { app.apply_preview() }
+  supply = app.supply_field.read(current) catch e {
+    message: Text = match e {
+      BadAmount(bad) => bad.message()
+      BadChange(bad) => bad.message
+    }
+
+    return ui.text(message, style: widgets.bad)
+  }
+
+  if supply != shown.supply() {
+    app.try_supply(shown.room, supply)
+  } else if is_entered {
+    app.apply_preview()
+  }
 }
 
 fn overview(app: App, shown: Preview) {

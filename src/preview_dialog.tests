@@ -1,7 +1,7 @@
 import ./model { Model, thousandths_text }
 import ./plans { Plan, Quantity, Steps }
 import ./samples { building, wing }
-import ./screen { Screen, backspace, clear, down, escape }
+import ./screen { Screen, backspace, clear, down, escape, right }
 import ./worksheet { Thousandths }
 
 test "a preview shows the effect of a supply, and Esc leaves the worksheet as it was" {
@@ -21,7 +21,7 @@ test "the pressure that it compares is the selected case's" {
 
 test "steps find where a door turns, Enter applies that, and u undoes it" {
   var screen = Screen.new(wing())
-  expect screen.press("{down}p---").contains("REVERSED 0.00 NO FLOW")
+  expect screen.press("{down}p[[[").contains("REVERSED 0.00 NO FLOW")
   expect screen.press("<").contains("+1.00 pass mends")
   expect screen.press("\r").contains("Supply 269 - exhaust 150")
   screen.press("u")
@@ -43,9 +43,9 @@ test "a supply that isn't a number can't be applied" {
 
 test "steps stay within what a supply can be" {
   var screen = Screen.new(wing())
-  expect screen.press("p5--").contains("400 → 0 L/s")
+  expect screen.press("p5[[").contains("400 → 0 L/s")
   screen.press(escape)
-  expect screen.press("p9223372036854775+").contains("Supply needs a number")
+  expect screen.press("p9223372036854775]").contains("Supply needs a number")
 }
 
 test "the comparison is the model's, with the worst news first" (
@@ -89,6 +89,51 @@ test "a signed entry is a change to the worksheet's supply" {
   expect more.contains("Supply: 300 → 320 L/s") and more.contains("+8.90 → +10.30")
   screen.press(escape)
   expect screen.app.found.sheet == wing()
+}
+
+test "Enter applies a change, and the next one starts from there" {
+  var screen = Screen.new(wing())
+  expect screen.press("{down}p-50\r").contains("D-101 from Corridor 20 +20.00 pass")
+  expect screen.app.found.sheet.rooms[1].supply == 250
+  screen.press("p+0.125\r")
+  expect screen.app.found.sheet.rooms[1].supply == 250.125
+}
+
+test "a change that goes too far can't be applied, and a sign alone changes nothing" {
+  var screen = Screen.new(wing())
+  expect screen.press("{down}p-300").contains("Supply: 300 → 0 L/s")
+  expect screen.press(".001").contains("below 0")
+  expect screen.press("\r").contains("Preview")
+  expect screen.press("{clear}+9223372036854775\r").contains("above the largest allowed")
+  screen.press(escape)
+  expect not screen.press("p-\r").contains("Preview")
+  expect screen.app.found.sheet == wing() and screen.app.revision == 0
+}
+
+test "a step goes on from the preview, and an entry starts afresh" {
+  var screen = Screen.new(wing())
+  screen.press("{down}p")
+  for (keys, supply) in [
+    ("[[>", "281"),
+    ("-5", "295"),
+    ("]", "305"),
+    ("250", "250"),
+    ("].5", "0.5"),
+  ] {
+    expect screen.press(keys).contains("Supply: 300 → {supply} L/s")
+  }
+}
+
+test "a stepped number can be edited, but a scroll or a paste doesn't add to it" {
+  (keys, supply) = each(
+    ("{backspace}5", "295"),
+    ("{right}.5", "290.5"),
+    ("{down}25", "25"),
+    ("\x1b[200~25\x1b[201~", "25"),
+  )
+
+  var screen = Screen.new(wing())
+  expect screen.press("{down}p[{keys}").contains("Supply: 300 → {supply} L/s")
 }
 
 type Sign = unsigned | plus | minus

@@ -25,6 +25,7 @@ const moves: List<Text> = [
   "c",
   "p",
   "-",
+  "[",
   "d",
   down,
   right,
