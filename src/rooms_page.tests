@@ -1,6 +1,7 @@
 import ./model { Model, hood_total, surplus, thousandths_text }
 import ./plans { Plan, Steps, side_name }
-import ./samples { wing }
+import ./report
+import ./samples { building, wing }
 import ./screen { Screen, down }
 
 test "a door shows on both of its sides, as one's loss and the other's gain" {
@@ -67,4 +68,25 @@ test "each room's pressure, warning and doors are the model's" (
       "No leakage path to outside, so no pressure."
     }
   )
+}
+
+test "rooms whose long names differ at the end can be told apart" {
+  (first, second) = ("Analytical Chemistry Laboratory 101", "Analytical Chemistry Laboratory 102")
+  var screen = Screen.new(
+    building(
+      [("Corridor", 0, 0), (first, 0, 0), (second, 0, 0)],
+      [("Corridor", first, 20), ("Corridor", second, 20)],
+    )
+  )
+
+  rows = screen.rows_after("")
+  expect rows.has("! Corridor unknown")
+  for (door, ending) in [("D1", " 101"), ("D2", " 102")] {
+    shortened = rows.filter(row => row.contains("…"))
+    expect shortened.any(row => row.starts_with("! A") and row.ends_with("{ending} unknown"))
+    expect shortened.any(row => row.starts_with("{door} to A") and row.contains("{ending} 20"))
+  }
+
+  saved = report.text(screen.app.found.value)
+  expect saved.contains(first) and saved.contains(second)
 }
