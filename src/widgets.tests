@@ -1,0 +1,67 @@
+import unicode
+import ./samples { building }
+import ./screen { Screen, down, escape }
+import ./worksheet { Amount, Hood }
+
+// Plain letters, wide ones, and ones with a separate accent.
+table Script | start: Str | filler: Str | ending: Str {
+  plain      | "A"        | "b"         | "xyz"
+  wide       | "実"       | "験"        | "室一〇"
+  accented   | "E\u{301}" | "o\u{308}"  | "a\u{301}e\u{300}u\u{308}"
+}
+
+type Length = Int where 0 <= it <= 60
+data LongName { script: Script, length: Length }
+
+// `last` sets it apart from the other names.
+fn LongName.text(self, last: Str) -> Text {
+  "{@script.start}{@script.filler.repeat(@length)}{@script.ending}{last}"
+}
+
+// Puts back each name that's shown by its start, an ellipsis and at least its last four characters.
+fn restored(row: Str, names: [Text]) -> Text {
+  words = row.words().map(word => {
+    (start, some(end)) = word.cut_text("…") else return copy word
+    if start.is_empty() or unicode.grapheme_count(end) < 4 { return copy word }
+    copy names.first_where(name => name.starts_with(start) and name.ends_with(end)) else word
+  })
+
+  words.join(" ")
+}
+
+test "wherever a name is listed, its start and its last four characters are shown" (
+  long: [LongName; 5],
+  extra_columns: Length,
+  is_tight: Bool,
+) {
+  set_time_limit(120s)
+  names = List.filled_by(5, at => long[at].text(["甲", "乙", "丙", "丁", "戊"][at]))
+  [hall, lab, hood, door, case] = names else panic("there are five names")
+
+  // Tight doors give high pressures, which leave less room for names.
+  leakage: Amount = if is_tight { 0.001 } else { 50 }
+  var sheet =
+    building([(hall, 9000, 0), (lab, 0, 10)], [(hall, lab, leakage), (hall, "Outside", leakage)])
+  sheet.hoods.push(Hood { name: hood, room: lab, open_flow: 9, closed_flow: 1 })
+  sheet.doors[0].name = door
+  sheet.cases[0].name = case
+
+  // The keys for each page or dialog, and how some of its rows should start.
+  views: List<(Text, List<Text>)> = [
+    ("", ["{hall} +", "{door} to {lab} "]),
+    (down, ["{lab} +", "{hood} 9 ", "{door} from {hall} "]),
+    ("p", ["{door} +11.00 pass "]),
+    ("2", [case, "{hood} {lab} closed", "{door} {lab} +"]),
+    ("3", ["{door} {hall} → {lab} ", "D2 {hall} → Outside ", "{case} {lab} +"]),
+    ("\r", ["From ◂ {hall} ▸", "To ◂ {lab} ▸"]),
+  ]
+
+  var screen = Screen.new(sheet)
+  screen.session.resize((80 + extra_columns, 24))
+  for (keys, starts) in views {
+    rows = screen.rows_after(keys).map(row => restored(row, names))
+    for start in starts { expect rows.any(row => row.starts_with(start)) }
+    expect rows[0].ends_with("Case: {case}")
+    screen.press(escape)
+  }
+}
