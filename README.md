@@ -8,21 +8,22 @@ air goes the wrong way, previews a change to one supply, and saves a
 ```text
  1 Rooms   2 Cases   3 Doors   4 Report                         Case: All closed
 FAIL: 1 of 2 doors pass in 3 cases; 1 room has no path to outside
-╭ Rooms ─────────────╮╭ Chemistry ─────────────────────────────────────────────╮
-│  Room           Pa ││Supply 300 - exhaust 150 - hoods 120 = 30 L/s           │
-│! Corridor    +7.40 ││Pressure +8.90 Pa against outside                       │
-│! Chemistry   +8.90 │╰────────────────────────────────────────────────────────╯
-│  Biology     +2.60 │╭ Hoods ─────────────────────────────────────────────────╮
-│! Store     unknown ││Hood                      Open L/s Closed L/s This case │
-│                    ││FH-1                           200         60    closed │
-│                    ││FH-2                           200         60    closed │
-│                    │╰────────────────────────────────────────────────────────╯
-│                    │╭ Doors ─────────────────────────────────────────────────╮
-│                    ││Door         Required way        Leak  L/s in All cases │
-│                    ││D-101        from Corridor         20  -30.00  REVERSED │
-│                    ││                                                        │
-│                    ││                                                        │
-╰────────────────────╯╰────────────────────────────────────────────────────────╯
+╭ Rooms ──────────────╮╭ Chemistry ────────────────────────────────────────────╮
+│  Room            Pa ││Supply 300 - exhaust 150 - hoods 120 = 30 L/s          │
+│! Corridor     +7.40 ││Pressure +8.90 Pa against outside                      │
+│! Chemistry    +8.90 │╰───────────────────────────────────────────────────────╯
+│  Biology      +2.60 │╭ Hoods ────────────────────────────────────────────────╮
+│! Store      unknown ││Hood                     Open L/s Closed L/s This case │
+│                     ││FH-1                          200         60    closed │
+│                     ││FH-2                          200         60    closed │
+│                     ││                                                       │
+│                     │╰───────────────────────────────────────────────────────╯
+│                     │╭ Doors ────────────────────────────────────────────────╮
+│                     ││Door         Required way       Leak  L/s in All cases │
+│                     ││D-101        from Corridor        20  -30.00  REVERSED │
+│                     ││                                                       │
+│                     ││                                                       │
+╰─────────────────────╯╰───────────────────────────────────────────────────────╯
 r add room  h add hood  d add door  p preview supply  Enter edit  x remove
 Tab next list  c next case  u undo  s save report  q quit
 ```
@@ -82,6 +83,8 @@ takes about 0.2 s for 300 rooms and 2 s for 1,000. If every room also leaks to t
 takes about 1 s and 50 s.
 
 The screen is laid out for 80 by 24 or more. On a much smaller one, some lists have no room for rows.
+A name that's too long for a list keeps its start and at least its last four characters, as in
+"Labor…ry 101". The report has whole names.
 
 ## What's proved, and what isn't
 

@@ -44,9 +44,9 @@ fn case_row(app: App, at: Size) -> Row {
   name = app.found.sheet.cases[at].name
   is_sound = app.found.failing_doors().all(door => app.found.verdict_in(door, at) is :passes)
   if is_sound {
-    Row { cells: ["  {name}"] }
+    Row { names: [:marked(" ", name)] }
   } else {
-    Row { cells: ["! {name}"], style: widgets.bad }
+    Row { names: [:marked("!", name)], style: widgets.bad }
   }
 }
 
@@ -57,7 +57,10 @@ fn hood_panel(edit app: App) {
     app.cursor.hood = row_table("case hoods", columns, count, app.cursor.hood, at => {
       hood = app.found.sheet.hoods[at]
       case = app.found.sheet.cases[app.cursor.case]
-      Row { cells: [hood.name, hood.room, case.sash(hood).name, amount(hood.flow(case))] }
+      Row {
+        names: [:name(hood.name), :name(hood.room)],
+        figures: [case.sash(hood).name, amount(hood.flow(case))],
+      }
     })
 
     if count > 0 and ui.is_pressed(:char(' ')) { app.toggle_hood(app.cursor.case, app.cursor.hood) }

@@ -4,7 +4,7 @@ import ./app { App }
 import ./assessment { Assessment }
 import ./edits { Target }
 import ./widgets { Row, name_column, number_column, row_table, verdict_style }
-import ./wording { amount, required_way, solved }
+import ./wording { amount, arrow, solved }
 
 pub fn show(edit app: App) {
   claim app.counts_changes_since(old app)
@@ -37,7 +37,8 @@ fn door_row(found: Assessment, at: Size) -> Row {
   verdict = found.verdicts[at]
   least = solved(found.least_flow(at))
   Row {
-    cells: [door.name, required_way(door), amount(door.leakage), least, verdict.label],
+    names: [:name(door.name), :sides(door.from.title(), arrow(door), door.to.title())],
+    figures: [amount(door.leakage), least, verdict.label],
     style: verdict_style(verdict),
   }
 }

@@ -2,6 +2,7 @@
 import extra/term_ui as ui
 import extra/tui { Style }
 import ./app { App }
+import ./caption
 import ./form { Choice, Form }
 import ./widgets
 
@@ -46,7 +47,11 @@ fn picker(name: Str, edit choice: Choice) -> Bool {
   var is_entered = false
   ui.control(name, has_focus => {
     if ui.has_changed("focus", "{has_focus}") { choice.typed.clear() }
-    ui.label("◂ {choice.options[choice.selected]} ▸", style: Style { reverse: has_focus })
+    ui.with_size(height: :fit, (width, _) => {
+      option = caption.shorten(choice.options[choice.selected], width - 4)
+      ui.label("◂ {option} ▸", style: Style { reverse: has_focus }, width: :fit)
+    })
+
     if ui.is_pressed(:left) { choice.step(-1) }
     if ui.is_pressed(:right) { choice.step(1) }
     if ui.is_pressed(:backspace) { choice.erase_char() }

@@ -124,8 +124,8 @@ fn comparison(edit app: App, shown: Preview) {
 
 fn comparison_row(now: Assessment, shown: Preview, door: Size) -> Row {
   Row {
-    cells: [
-      now.sheet.doors[door].name,
+    names: [:name(now.sheet.doors[door].name)],
+    figures: [
       solved(now.least_flow(door)),
       now.verdicts[door].label,
       solved(shown.trial.least_flow(door)),

@@ -56,7 +56,8 @@ fn page_keys(edit app: App) {
 }
 
 fn room_list(edit app: App) {
-  ui.panel("Rooms", width: :percent(28), () => {
+  // At 80 columns, this just holds a shortened name of wide characters beside "unknown".
+  ui.panel("Rooms", width: :percent(29), () => {
     columns = [name_column("  Room"), number_column("Pa")]
     count = app.found.sheet.rooms.size
     app.cursor.room = row_table("rooms", columns, count, app.cursor.room, at => room_row(app, at))
@@ -69,8 +70,11 @@ fn room_list(edit app: App) {
 fn room_row(app: App, at: Size) -> Row {
   room = app.found.sheet.rooms[at]
   pressure = solved(app.pressures()?.at(room.place()))
-  if not app.found.needs_attention(room) { return Row { cells: ["  {room.name}", pressure] } }
-  Row { cells: ["! {room.name}", pressure], style: widgets.bad }
+  if not app.found.needs_attention(room) {
+    return Row { names: [:marked(" ", room.name)], figures: [pressure] }
+  }
+
+  Row { names: [:marked("!", room.name)], figures: [pressure], style: widgets.bad }
 }
 
 fn air_panel(app: App, room: Room) {
@@ -120,7 +124,10 @@ fn hood_panel(edit app: App, room: Room) {
     app.cursor.room_hood = row_table("hoods", columns, hoods.size, app.cursor.room_hood, row => {
       hood = app.found.sheet.hoods[hoods[row]]
       sash = app.found.sheet.cases.get(app.cursor.case)?.sash(hood).name else ""
-      Row { cells: [hood.name, amount(hood.open_flow), amount(hood.closed_flow), sash] }
+      Row {
+        names: [:name(hood.name)],
+        figures: [amount(hood.open_flow), amount(hood.closed_flow), sash],
+      }
     })
 
     if hoods.get(app.cursor.room_hood) is some(at) {
@@ -157,7 +164,8 @@ fn door_row(app: App, room: Room, at: Size) -> Row {
   other = door.other_side(room.place()).title()
   inflow = solved(app.pressures()?.inflow(door, room.place()))
   Row {
-    cells: [door.name, "{way} {other}", amount(door.leakage), inflow, verdict.label],
+    names: [:name(door.name), :marked(way, other)],
+    figures: [amount(door.leakage), inflow, verdict.label],
     style: verdict_style(verdict),
   }
 }

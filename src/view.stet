@@ -35,7 +35,7 @@ pub fn show(edit app: App) {
   ui.row(gap: 2, () => {
     ui.tabs("pages", Page.all.map(page => page.title), edit app.cursor.page, takes_focus: false)
     case = app.found.sheet.cases.get(app.cursor.case)?.name else "none listed"
-    ui.label("Case: {case}", align: :right, width: :fill)
+    widgets.caption_text(:marked("Case:", case), align: :right)
   })
 
   ui.text(app.found.summary(), style: widgets.outcome_style(app.found.value))

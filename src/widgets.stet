@@ -3,6 +3,7 @@ import extra/term_ui as ui
 import extra/tui { Run, Style }
 import ./app { App }
 import ./assessment { Assessment }
+import ./caption { Caption }
 import ./edits { Target }
 import ./verdict { Verdict }
 import ./wording { destination, solved }
@@ -53,7 +54,13 @@ pub fn number_column(title: Str) -> ui.TableColumn {
   ui.TableColumn { title, width: :fit, align: :right }
 }
 
-pub data Row { cells: List<Text>, style: Style = Style {} }
+// If there's no room even for its shortest form, it wraps, so that the name's end is still seen.
+pub fn caption_text(content: Caption, style: Style = Style {}, align: ui.Align = :left) {
+  ui.with_size(height: :fit, (width, _) => ui.text(content.fit(width), style, align))
+}
+
+// The columns of names come first, and then those of numbers and results.
+pub data Row { names: List<Caption>, figures: List<Text> = [], style: Style = Style {} }
 
 // Returns the selected row.
 pub fn row_table(
@@ -66,7 +73,8 @@ pub fn row_table(
 ) -> Size {
   ui.table_list(name, columns, count, selected, takes_focus: takes_focus, (at, column) => {
     row = row_at(at)
-    ui.label(row.cells[column], style: row.style, align: columns[column].align)
+    if row.names.get(column) is some(content) { return caption_text(content, row.style) }
+    ui.label(row.figures[column - row.names.size], style: row.style, align: columns[column].align)
   })
 }
 
@@ -84,7 +92,8 @@ pub fn crossing_row(title: Str, found: Assessment, door: Size, case: Size) -> Ro
   flow = found.cases[case].flow(found.sheet.doors[door])
   in_case = found.verdict_in(door, case)
   Row {
-    cells: [title, destination(found.sheet.doors[door], flow), solved(flow), in_case.label_in_case],
+    names: [:name(title), :name(destination(found.sheet.doors[door], flow))],
+    figures: [solved(flow), in_case.label_in_case],
     style: verdict_style(in_case),
   }
 }

@@ -29,6 +29,18 @@ fn restored(row: Str, names: [Text]) -> Text {
   words.join(" ")
 }
 
+// The room list's names with nothing between them, since one may go on in the next row.
+fn listed_rooms(shown: Str) -> Text {
+  var names = ""
+  for line in shown.lines()[4..] {
+    for char in (line.split_text("│").get(1) else "").chars {
+      if char is not ' ' | '!' | '+' | '.' | '0'..='9' { names.push_char(char) }
+    }
+  }
+
+  names
+}
+
 test "wherever a name is listed, its start and its last four characters are shown" (
   long: [LongName; 5],
   extra_columns: Length,
@@ -48,8 +60,8 @@ test "wherever a name is listed, its start and its last four characters are show
 
   // The keys for each page or dialog, and how some of its rows should start.
   views: List<(Text, List<Text>)> = [
-    ("", ["{hall} +", "{door} to {lab} "]),
-    (down, ["{lab} +", "{hood} 9 ", "{door} from {hall} "]),
+    ("", ["{door} to {lab} "]),
+    (down, ["{hood} 9 ", "{door} from {hall} "]),
     ("p", ["{door} +11.00 pass "]),
     ("2", [case, "{hood} {lab} closed", "{door} {lab} +"]),
     ("3", ["{door} {hall} → {lab} ", "D2 {hall} → Outside ", "{case} {lab} +"]),
@@ -58,6 +70,12 @@ test "wherever a name is listed, its start and its last four characters are show
 
   var screen = Screen.new(sheet)
   screen.session.resize((80 + extra_columns, 24))
+  rooms = screen.press("")
+  expect restored(listed_rooms(rooms).replace("甲", "甲 "), names) == "{hall} {lab}"
+  for room in [hall, lab] {
+    expect is_tight or restored(rooms, names).contains(" {room} +")
+  }
+
   for (keys, starts) in views {
     rows = screen.rows_after(keys).map(row => restored(row, names))
     for start in starts { expect rows.any(row => row.starts_with(start)) }

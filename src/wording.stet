@@ -10,10 +10,11 @@ pub fn amount(value: Amount) -> Text { thousandths(value.units) }
 // A pressure or a flow.
 pub fn solved(value: Fraction?) -> Text { value?.signed_text() else "unknown" }
 
-pub fn required_way(door: Door) -> Text {
-  arrow = if door.is_required { "→" } else { "↔" }
-  "{door.from.title()} {arrow} {door.to.title()}"
+pub fn arrow(door: Door) -> Text {
+  if door.is_required { "→" } else { "↔" }
 }
+
+pub fn required_way(door: Door) -> Text { "{door.from.title()} {arrow(door)} {door.to.title()}" }
 
 pub fn twin_warning(first: Str, second: Str) -> Text {
   "{first} and {second} join the same places. Both count."
