@@ -38,7 +38,7 @@ pub fn show(edit app: App) {
   )
 }
 
-// Sees each event before the field does, and returns true if it was a step.
+// Sees each event before the field does, and returns true if the field shouldn't get it.
 fn handle_step(edit field: SupplyField, previewed: Amount, event: tui.Event) -> Bool {
   for (key, liters) in steps {
     if event == :key(:char(key), :plain) {
@@ -48,9 +48,11 @@ fn handle_step(edit field: SupplyField, previewed: Amount, event: tui.Event) -> 
   }
 
   match event {
-    :key(:char('0'..='9' | '.' | '+' | '-'), :plain) | :paste(_) => if field.is_stepped {
-      field = SupplyField {}
+    :key(:char(typed), :plain) if field.is_stepped and typed is '0'..='9' | '.' | '+' | '-' => {
+      field = SupplyField { text: "{typed}" }
+      return true
     }
+    :paste(_) if field.is_stepped => field = SupplyField {}
     :key(:up | :down | :page_up | :page_down, _) => {}  // These only scroll the doors.
     else => field.is_stepped = false
   }
@@ -59,6 +61,8 @@ fn handle_step(edit field: SupplyField, previewed: Amount, event: tui.Event) -> 
 }
 
 fn supply_input(edit app: App, shown: Preview, current: Amount) {
+  claim app.counts_changes_since(old app)
+
   // Enter applies the preview that's on the screen, and only if that's what the field means.
   claim if identical(old app.preview, shown) and app.found.sheet != old app.found.sheet {
     app.found.sheet == shown.trial.sheet
@@ -103,6 +107,8 @@ fn overview(app: App, shown: Preview) {
 }
 
 fn comparison(edit app: App, shown: Preview) {
+  claim app.counts_changes_since(old app)
+
   columns = [
     name_column("Door"),
     number_column("Least L/s now"),

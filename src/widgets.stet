@@ -71,8 +71,10 @@ pub fn row_table(
   takes_focus: Bool = true,
   row_at: fn(Size) -> Row,
 ) -> Size {
+  // A row can be slow to work out, so its cells share it.
+  var rows = Map<Size, Row>()
   ui.table_list(name, columns, count, selected, takes_focus: takes_focus, (at, column) => {
-    row = row_at(at)
+    row = rows.get_or_insert_by(at, () => row_at(at))
     if row.names.get(column) is some(content) { return caption_text(content, row.style) }
     ui.label(row.figures[column - row.names.size], style: row.style, align: columns[column].align)
   })
