@@ -111,6 +111,11 @@ Proved, of the results:
 
 Proved, of changes and saving:
 - Trying or discarding a supply leaves the worksheet alone, and applying it changes only that supply.
+- In the preview, a signed number is added exactly to the current supply, and an unsigned one replaces
+  it. An entry is refused exactly when it can't be read or the result is out of range, and a blank or
+  a sign alone changes nothing. The field only applies the preview that it's drawn with, and only if
+  that has the supply that the entry means. That it's given the room's current supply, the text of
+  the "Supply" line, the steps and which message a refusal gets are only tested.
 - The verdicts, the report that's kept for the screen and the one that's saved are those of the
   current worksheet.
 - A renamed room keeps its hoods and doors, and a renamed hood its setting in each case. A removal
@@ -121,6 +126,9 @@ Proved, of changes and saving:
   Printing is no help if the terminal itself was closed. That each change is saved at once, that a
   failed save is retried, and that the JSON holds the whole worksheet, is only tested.
 - A file that exists is only opened if it reads as a valid worksheet.
+- The only contents that saving a report replaces are empty, or have the report's title as their
+  first line. That it does replace those, and that it refuses pipes, devices and files that can't be
+  read, is only tested.
 - Saving the worksheet only replaces contents that this copy of the program read or wrote. The report
   is only saved after a check that its path isn't the worksheet's. That the check sees through links
   and other spellings is only tested. Nothing else writes a file. These proofs stop at Stet's file
@@ -134,5 +142,6 @@ that shares no code with the program (src/model.tests): the pressures and flows,
 figure and finding in the report, and the results on each page and in the preview's table. Renaming,
 removing and undoing are tested on those buildings too.
 
-Only tested otherwise: reading forms and files, which key does what, the layout, and what's in the
-file after a crash, a full disk or two copies at once. A script runs the built program on 310 rooms.
+Only tested otherwise: reading forms and files, which key does what, the layout and its shortened
+names, and what's in the file after a crash, a full disk or two copies at once. A script runs
+the built program on 310 rooms.

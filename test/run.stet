@@ -108,6 +108,8 @@ fn main() {
   drive([
     ("", "PASS: 300 of 300 doors pass in 20 cases"),
     ("\x1b[Bp200", "BREAKS"),
+    ("]", "Supply: 100 → 210"),
+    ("+100", "Supply: 100 → 200"),
     ("\rs", "Saved the report"),
   ])
   if not io.read_text("lab-report.txt").contains("FAIL: 299 of 300") {
