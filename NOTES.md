@@ -30,7 +30,7 @@ None.
 - Names are unique within their kind, ignoring case. No room may be named Outside.
 - A door's form and the case in the top row shorten names as the lists do. Titles are cut at the end.
 - A number is never cut to make room for a name. If a very long one leaves too little for the name's
-  start and its last four characters, they wrap in whatever columns are left.
+  start and its last four characters, they wrap in whatever columns are left, if any.
 - If several cases tie for a door's least flow, the first is named as its weakest.
 - A new worksheet has the cases "All closed" and "All open".
 - A case has a default for its hoods, which covers new hoods and any that weren't switched in it.

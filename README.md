@@ -8,22 +8,22 @@ air goes the wrong way, previews a change to one supply, and saves a
 ```text
  1 Rooms   2 Cases   3 Doors   4 Report                         Case: All closed
 FAIL: 1 of 2 doors pass in 3 cases; 1 room has no path to outside
-╭ Rooms ──────────────╮╭ Chemistry ────────────────────────────────────────────╮
-│  Room            Pa ││Supply 300 - exhaust 150 - hoods 120 = 30 L/s          │
-│! Corridor     +7.40 ││Pressure +8.90 Pa against outside                      │
-│! Chemistry    +8.90 │╰───────────────────────────────────────────────────────╯
-│  Biology      +2.60 │╭ Hoods ────────────────────────────────────────────────╮
-│! Store      unknown ││Hood                     Open L/s Closed L/s This case │
-│                     ││FH-1                          200         60    closed │
-│                     ││FH-2                          200         60    closed │
-│                     ││                                                       │
-│                     │╰───────────────────────────────────────────────────────╯
-│                     │╭ Doors ────────────────────────────────────────────────╮
-│                     ││Door         Required way       Leak  L/s in All cases │
-│                     ││D-101        from Corridor        20  -30.00  REVERSED │
-│                     ││                                                       │
-│                     ││                                                       │
-╰─────────────────────╯╰───────────────────────────────────────────────────────╯
+╭ Rooms ───────────────╮╭ Chemistry ───────────────────────────────────────────╮
+│  Room             Pa ││Supply 300 - exhaust 150 - hoods 120 = 30 L/s         │
+│! Corridor      +7.40 ││Pressure +8.90 Pa against outside                     │
+│! Chemistry     +8.90 │╰──────────────────────────────────────────────────────╯
+│  Biology       +2.60 │╭ Hoods ───────────────────────────────────────────────╮
+│! Store       unknown ││Hood                    Open L/s Closed L/s This case │
+│                      ││FH-1                         200         60    closed │
+│                      ││FH-2                         200         60    closed │
+│                      ││                                                      │
+│                      │╰──────────────────────────────────────────────────────╯
+│                      │╭ Doors ───────────────────────────────────────────────╮
+│                      ││Door         Required way      Leak  L/s in All cases │
+│                      ││D-101        from Corridor       20  -30.00  REVERSED │
+│                      ││                                                      │
+│                      ││                                                      │
+╰──────────────────────╯╰──────────────────────────────────────────────────────╯
 r add room  h add hood  d add door  p preview supply  Enter edit  x remove
 Tab next list  c next case  u undo  s save report  q quit
 ```

@@ -57,7 +57,7 @@ fn page_keys(edit app: App) {
 
 fn room_list(edit app: App) {
   // At 80 columns, this just holds a shortened name of wide characters beside "unknown".
-  ui.panel("Rooms", width: :percent(29), () => {
+  ui.panel("Rooms", width: :percent(30), () => {
     columns = [name_column("  Room"), number_column("Pa")]
     count = app.found.sheet.rooms.size
     app.cursor.room = row_table("rooms", columns, count, app.cursor.room, at => room_row(app, at))
@@ -139,8 +139,8 @@ fn hood_panel(edit app: App, room: Room) {
 fn door_panel(edit app: App, room: Room) {
   doors = positions_where(app.found.sheet.doors, door => door.touches(room.place()))
   columns = [
-    ui.TableColumn { title: "Door", width: :weighted(2) },
-    ui.TableColumn { title: "Required way", width: :weighted(3) },
+    ui.TableColumn { title: "Door", width: :weighted(5) },
+    ui.TableColumn { title: "Required way", width: :weighted(7) },
     number_column("Leak"),
     number_column("L/s in"),
     number_column("All cases"),

@@ -83,3 +83,8 @@ test "wherever a name is listed, its start and its last four characters are show
     screen.press(escape)
   }
 }
+
+test "wide characters that just fill their column stay on one row" {
+  var screen = Screen.new(building([("分析化学実験室一〇三", 0, 0)], []))
+  expect screen.press("").contains("! 分…室一〇三 unknown")
+}
