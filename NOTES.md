@@ -15,11 +15,20 @@ None.
 7. My entries aren't lost, and a file that's damaged or that someone else changed isn't overwritten.
 8. Saving a report never destroys anything but an earlier report.
 9. Enter in the preview applies exactly the supply that the "Supply" line shows, or nothing at all.
+10. A door never passes with any listed case outside its limits.
+11. Every supply in the range that the preview shows works, and no other does. "No supply works" is
+    said only when none does.
+12. A door without limits is judged by the way that its air goes, and by nothing else.
 
 ## Other rules
 - Flows are in L/s, pressures in Pa and leakage in L/s per Pa.
 - The program serves a few hundred rooms, on a screen of 80 by 24 or more.
-- Any flow the required way passes, however faint.
+- Any flow the required way passes, however faint, unless the door's limits rule it out.
+- A door's limits are 0 or more, with up to three decimals, and blank means none. Least above greatest
+  is refused, and so is any limit, even 0, on an "either way" door. A file with such limits is invalid.
+- In a door's form, Enter doesn't stop at a blank limit. Tab reaches it.
+- A case has one result for a door. One that's REVERSED or NO FLOW isn't also too low or too high, so
+  the findings name it once.
 - A door can be marked "either way". It carries air, but neither passes nor fails.
 - Two doors may join the same rooms, and each counts once. Entering the second gives a warning.
 - Flows and leakages are 0 or more, with up to three decimals. Anything else is refused, not rounded.
@@ -39,6 +48,9 @@ None.
   starts from that. A step past the largest supply, 9,223,372,036,854,775.807, is refused too.
 - A paste straight after a step begins a new entry, and scrolling the doors in between makes no
   difference. After any other key, such as Backspace or Left, typing edits the stepped number.
+- `m` counts as a step. With no range it does nothing at all, and isn't typed into the field.
+- If no door has to pass for a room that has a path to outside, "0 L/s or more" works.
+- The preview's "No supply works" line has whole names, and wraps if it has to.
 - A failed save is shown and tried again. If it still fails at the end, the worksheet is printed as
   JSON and the exit code is 1. Unsaved work goes to no second file.
 - If the worksheet's file is deleted while it's open, the next change saves it again.
