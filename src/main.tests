@@ -48,6 +48,15 @@ test "a file that isn't a worksheet is reported and left alone" {
   expect main() == 1 and Fs.files["wing.json"] == contents.bytes
 }
 
+test "a file with a limit on an either-way door isn't opened, and is left alone" {
+  run_as_written()
+  contents = wing_json.replace(`"leakage": 50`, `"leakage": 50, "least_pa": 1`)
+  Fs.files["wing.json"] = contents
+  Stdin.after(1s, "q")
+  expect main() == 1 and Fs.files["wing.json"] == contents
+  expect Log.lines.any(line => line.contains("isn't a valid worksheet: Door Entrance"))
+}
+
 test "the report is of the worksheet as it stands" {
   run_as_written()
   Fs.files["wing.json"] = copy wing_json

@@ -5,7 +5,7 @@ import unicode
 
 pub type Thousandths = Decimal(3)
 
-// A flow in L/s, or a leakage in L/s per Pa.
+// A flow in L/s, a leakage in L/s per Pa, or a limit in Pa.
 pub type Amount = Thousandths where it >= 0, "can't be negative"
 
 pub type Place = outside | room(Text)
@@ -16,8 +16,16 @@ pub data Room { name: Text, supply: Amount, exhaust: Amount }
 pub data Hood { name: Text, room: Text, open_flow: Amount, closed_flow: Amount }
 
 // A door belongs to neither side, so there's just one record of it. If `is_required` is true, air
-// has to cross it from `from` to `to`.
-pub data Door { name: Text, from: Place, to: Place, leakage: Amount, is_required: Bool }
+// has to cross it from `from` to `to`. The limits are on `from`'s pressure less `to`'s.
+pub data Door {
+  name: Text,
+  from: Place,
+  to: Place,
+  leakage: Amount,
+  is_required: Bool,
+  least_pa: Amount? = none,
+  greatest_pa: Amount? = none,
+}
 
 // A hood that isn't in `hoods` is as `other_hoods` says. That keeps a case such as "All open" true
 // to its name when a hood is added.
@@ -36,6 +44,8 @@ pub type Problem =
   | room_named_outside
   | no_such(Kind, Text)
   | same_sides(Text)
+  | limit_on_either_way(Text)
+  | least_above_greatest(Text)
 
 pub fn Problem.message(self) -> Text {
   match self {
@@ -45,6 +55,8 @@ pub fn Problem.message(self) -> Text {
     :room_named_outside => "A room can't be named Outside."
     :no_such(kind, name) => "There's no {kind.name} named {name}."
     :same_sides(name) => "Door {name} needs two different sides."
+    :limit_on_either_way(name) => "Door {name} is \"either way\", so it can't have a limit."
+    :least_above_greatest(name) => "Door {name}'s least Pa is above its greatest."
   }
 }
 
@@ -165,7 +177,17 @@ pub spec fn Worksheet.has_sound_references(self) -> Bool {
     and every case in @cases { @has_hoods_of(case) }
 }
 
-pub spec fn Worksheet.is_valid(self) -> Bool { @has_good_names() and @has_sound_references() }
+pub spec fn Door.has_sound_limits(self) -> Bool {
+  match (@least_pa, @greatest_pa) {
+    (none, none) => true
+    (some(least), some(greatest)) => @is_required and least <= greatest
+    else => @is_required
+  }
+}
+
+pub spec fn Worksheet.is_valid(self) -> Bool {
+  @has_good_names() and @has_sound_references() and every door in @doors { door.has_sound_limits() }
+}
 
 fn check_names(kind: Kind, names: [Text]) {
   claim succeeds == are_good_names(names)
@@ -192,6 +214,18 @@ fn Worksheet.check_sides(self, door: Door) {
   if door.to is :room(name) { @check_room_exists(name) }
 }
 
+fn Door.check_limits(self) {
+  claim succeeds == @has_sound_limits()
+
+  if not @is_required and (@least_pa is not none or @greatest_pa is not none) {
+    fail Problem.limit_on_either_way(@name)
+  }
+
+  if @least_pa is some(least) and @greatest_pa is some(greatest) and least > greatest {
+    fail Problem.least_above_greatest(@name)
+  }
+}
+
 fn Worksheet.check_hoods_of(self, case: Case) {
   claim succeeds == @has_hoods_of(case)
 
@@ -200,7 +234,8 @@ fn Worksheet.check_hoods_of(self, case: Case) {
   }
 }
 
-// Fails unless every name is usable and unique, and every reference leads somewhere.
+// Fails unless every name is usable and unique, every reference leads somewhere, and every door's
+// limits make sense.
 pub fn Worksheet.check(self) {
   claim succeeds == @is_valid()
 
@@ -214,6 +249,7 @@ pub fn Worksheet.check(self) {
 
   for hood in @hoods { @check_room_exists(hood.room) }
   for door in @doors { @check_sides(door) }
+  for door in @doors { door.check_limits() }
   for case in @cases { @check_hoods_of(case) }
 }
 

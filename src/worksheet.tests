@@ -47,3 +47,28 @@ test "a file that gives a value twice is refused" {
   expect wing_with(`"FH-1": "open"`, `"FH-1": "open", "FH-1": "closed"`) fails json.Error { .. }
   expect wing_with(`"supply": 400`, `"supply": 400, "supply": 4`) fails json.Error { .. }
 }
+
+// Reads the example, with these fields added to D-101.
+fn wing_with_limits(fields: Str) -> Worksheet {
+  wing_with(`"leakage": 20`, `"leakage": 20, ` + fields)
+}
+
+test "limits are saved only for the doors that have them" {
+  sheet = wing_with_limits(`"least_pa": 2.5, "greatest_pa": 20`)
+  expect sheet.doors.map(door => door.least_pa) == [none, 2.5, none]
+  expect sheet.doors.map(door => door.greatest_pa) == [none, 20, none]
+  expect Worksheet.from_json(sheet.to_json()) == sheet
+  expect sheet.to_json().count("_pa") == 2 and wing().to_json().count("_pa") == 0
+}
+
+test "a file's limits have to be amounts, in order, and on a required door" {
+  key = each(`"least_pa": `, `"greatest_pa": `)
+  expect wing_with_limits(key + each("-1", "2.5001", `"x"`)) fails json.Error { .. }
+  expect wing_with(
+    `"leakage": 50`,
+    `"leakage": 50, ` + key + each("0", "1"),
+  ) fails Problem.limit_on_either_way("Entrance")
+  expect wing_with_limits(`"least_pa": 5.001, "greatest_pa": 5`) fails Problem.least_above_greatest(
+    "D-101"
+  )
+}
