@@ -8,7 +8,7 @@ import ./worksheet { Amount, Case, Door, Hood, Place, Room, Sash, Thousandths, W
 pub data Choice { options: List<Text>, selected: Size, typed: Text = "" }
 
 pub type Input = text(Text) | choice(Choice)
-pub data Field { label: Text, input: Input }
+pub data Field { label: Text, input: Input, is_optional: Bool = false }
 
 // `original` gives the kind of record, and the parts that no field shows. `at` is its position in
 // the worksheet, or none if it's new.
@@ -65,6 +65,11 @@ fn amount_field(label: Str, value: Amount, is_new: Bool) -> Field {
   Field { label, input: :text(if is_new { "" } else { wording.amount(value) }) }
 }
 
+fn limit_field(label: Str, limit: Amount?) -> Field {
+  typed = limit.map(value => wording.amount(value)) else ""
+  Field { label, input: :text(typed), is_optional: true }
+}
+
 fn places(sheet: Worksheet) -> List<Place> {
   [Place.outside] + sheet.rooms.map(room => room.place())
 }
@@ -95,6 +100,8 @@ pub fn Form.new(sheet: Worksheet, original: Entry, at: Size?) -> Form {
         if door.is_required { 0 } else { 1 },
       ),
       amount_field("Leakage (L/s per Pa)", door.leakage, is_new),
+      limit_field("Least Pa", door.least_pa),
+      limit_field("Greatest Pa", door.greatest_pa),
     ]
     :case(case) => [choice_field("Hoods by default", ["closed", "open"], Int(case.other_hoods))]
   }
@@ -111,8 +118,10 @@ pub fn Form.new(sheet: Worksheet, original: Entry, at: Size?) -> Form {
   Form { original, at, title, fields: [name] + details }
 }
 
-pub fn Form.has_blank_after(self, field: Size) -> Bool {
-  @fields[field + 1..].any(later => later.input is :text(typed) and typed.is_blank())
+pub fn Form.needs_entry_after(self, field: Size) -> Bool {
+  @fields[field + 1..].any(later => {
+    not later.is_optional and later.input is :text(typed) and typed.is_blank()
+  })
 }
 
 fn Field.typed(self) -> Str {
@@ -121,6 +130,10 @@ fn Field.typed(self) -> Str {
 }
 
 fn Field.amount(self) -> Amount { read_amount(@label, @typed()) }
+
+fn Field.limit(self) -> Amount? {
+  if @typed().is_empty() { none } else { @amount() }
+}
 
 fn Field.chosen(self) -> Size {
   :choice(choice) = @input else panic("this field is a choice")
@@ -140,6 +153,8 @@ pub fn Form.read(self, sheet: Worksheet) -> Entry {
       to: places(sheet)[@fields[2].chosen()],
       is_required: @fields[3].chosen() == 0,
       leakage: @fields[4].amount(),
+      least_pa: @fields[5].limit(),
+      greatest_pa: @fields[6].limit(),
     })
     :case(case) => :case(Case { ..case, name, other_hoods: Sash.all[@fields[1].chosen()] })
   }

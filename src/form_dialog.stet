@@ -17,7 +17,7 @@ pub fn show(edit app: App) {
   })
 }
 
-// Returns true at Enter, unless a later field is still blank. Then Enter moves on by one.
+// Returns true at Enter, unless a later field still needs an entry. Then Enter moves on by one.
 fn fields(edit open: Form) -> Bool {
   var entered: Size? = none
   ui.column(() => {
@@ -37,7 +37,7 @@ fn fields(edit open: Form) -> Bool {
   if not open.error.is_empty() { ui.text(open.error, style: widgets.bad) }
 
   current = entered else return false
-  if not open.has_blank_after(current) { return true }
+  if not open.needs_entry_after(current) { return true }
   ui.focus("field {current + 1}")
   false
 }

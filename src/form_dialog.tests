@@ -1,7 +1,7 @@
 import ./plans { DoorPlan, Plan, Steps, side_name }
 import ./samples { wing }
 import ./screen { Screen, back_tab, backspace, clear, down, escape, left, right }
-import ./worksheet { Door, Hood, Room, Worksheet }
+import ./worksheet { Amount, Door, Hood, Room, Worksheet }
 
 test "a corridor and a laboratory are entered from nothing" {
   var screen = Screen.new(Worksheet.new())
@@ -127,4 +127,43 @@ test "a room or a hood can't be renamed into another, which would merge them" {
   var screen = Screen.new(wing())
   expect screen.press("{keys}{clear}{name}\r").contains("There's already a")
   expect screen.app.found.sheet == wing()
+}
+
+test "a door's form refuses limits that make no sense" {
+  (door, least, greatest, message) = each(
+    (1, "10", "5", "Door D-101's least Pa is above its greatest."),
+    (1, "-1", "", "Least Pa needs a number of 0 or more"),
+    (1, "2.5001", "", "Least Pa needs a number of 0 or more"),
+    (1, "", "high", "Greatest Pa needs a number of 0 or more"),
+    (0, "", "50", `Door Entrance is "either way"`),
+    (0, "0", "", `Door Entrance is "either way"`),
+  )
+
+  var screen = Screen.new(wing())
+  expect screen.enter_limits(door, least, greatest).contains(message)
+  expect screen.app.found.sheet == wing()
+}
+
+fn limits_of_d101(screen: Screen) -> (Amount?, Amount?) {
+  door = screen.app.found.sheet.doors[1]
+  (door.least_pa, door.greatest_pa)
+}
+
+test "limits can be equal, and a blank takes one away" {
+  var screen = Screen.new(wing())
+  screen.enter_limits(1, "5", "5")
+  expect limits_of_d101(screen) == (5, 5)
+  screen.enter_limits(1, " ", "0")
+  expect limits_of_d101(screen) == (none, 0)
+  screen.press("u")
+  expect limits_of_d101(screen) == (5, 5)
+}
+
+test "limits survive renaming the door or its room, and keep it from going either way" {
+  var screen = Screen.new(wing())
+  screen.enter_limits(1, "2.5", "20")
+  screen.press("\r{clear}D-1\r1{down}\r{clear}Synthesis\r")
+  expect screen.press("3").contains("D-1 Corridor → Synthesis")
+  expect screen.press("\r\t\t\t{right}\r").contains("so it can't have a limit")
+  expect limits_of_d101(screen) == (2.5, 20)
 }

@@ -7,6 +7,7 @@ import ./worksheet { Worksheet }
 pub const down = "\x1b[B"
 pub const right = "\x1b[C"
 pub const left = "\x1b[D"
+pub const home = "\x1b[H"
 pub const escape = "\x1b"
 pub const back_tab = "\x1b[Z"
 pub const backspace = "\x7f"
@@ -23,6 +24,11 @@ pub fn Screen.press(edit self, keys: Str) -> ignorable Text {
   @session.send_keys(keys)
   frame = @session.render((edit provider) => with ui.View = edit provider { view.show(edit @app) })
   frame.text().lines().map(line => line.words().list().join(" ")).join("\n")
+}
+
+// Goes to the Doors page, types these limits in that door's form, and presses Enter.
+pub fn Screen.enter_limits(edit self, door: Size, least: Str, greatest: Str) -> ignorable Text {
+  @press("3{home}{down.repeat(door)}\r{"\t".repeat(5)}{clear}{least}\t{clear}{greatest}\r")
 }
 
 // Large enough that nothing in a generated building is cut off.
