@@ -2,7 +2,7 @@
 import ./fraction { Fraction }
 import ./leak_paths { vented_places }
 import ./pressures { Pressures }
-import ./verdict { Verdict, judge, weakest_case }
+import ./verdict { Verdict, is_over, is_sound, is_under, judge, weakest_case }
 import ./worksheet { Door, Room, Worksheet }
 
 pub type Assessment {
@@ -19,7 +19,7 @@ pub type Assessment {
   claim every at, door in @sheet.doors { @verdicts[at] == judge(door, @cases) }
   claim every at, door in @sheet.doors {
     if @verdicts[at] is :passes {
-      @cases.size > 0 and every case in @cases { case.scaled_flow(door) > 0 }
+      @cases.size > 0 and every case in @cases { is_sound(door, case) }
     }
   }
   claim @sealed_rooms == find_sealed_rooms(@sheet)
@@ -50,17 +50,25 @@ pub spec fn Assessment.always_goes_forward(self, door: Door) -> Bool {
   @cases.size > 0 and every case in @cases { case.scaled_flow(door) > 0 }
 }
 
+// It's within the door's limits in every case, too.
+pub spec fn Assessment.is_always_sound(self, door: Door) -> Bool {
+  @cases.size > 0 and every case in @cases { is_sound(door, case) }
+}
+
 pub spec fn Assessment.falls_short(self, door: Door) -> Bool {
-  door.is_required and not @always_goes_forward(door)
+  door.is_required and not @is_always_sound(door)
 }
 
 // The door's verdict if this were the only case.
 pub fn Assessment.verdict_in(self, door: Size, case: Size) -> Verdict {
-  spec flow = @cases[case].scaled_flow(@sheet.doors[door])
-  claim if @sheet.doors[door].is_required {
-    (result is :passes) == (flow > 0)
+  spec record = @sheet.doors[door]
+  spec flow = @cases[case].scaled_flow(record)
+  claim if record.is_required {
+    (result is :passes) == is_sound(record, @cases[case])
+      and (result is :too_low) == (flow > 0 and is_under(record, @cases[case]))
+      and (result is :too_high) == (flow > 0 and is_over(record, @cases[case]))
       and (result is :reverses) == (flow < 0)
-      and (result is :stalls) == (flow == 0 and @cases[case].knows_flow(@sheet.doors[door]))
+      and (result is :stalls) == (flow == 0 and @cases[case].knows_flow(record))
   } else {
     result is :steady | :unsolved
   }
@@ -75,7 +83,7 @@ pub fn Assessment.least_flow(self, door: Size) -> Fraction? {
     == (@cases.size > 0 and every case in @cases { case.knows_flow(record) })
   claim if weakest_case(record, @cases) is some(weakest) { result == @cases[weakest].flow(record) }
 
-  // The figure never looks safe for a door that fails, nor unsafe for one that passes.
+  // The figure is positive just if air always goes the required way.
   claim (result is some(least) and least.sign() > 0) == @always_goes_forward(record)
 
   weakest = try weakest_case(@sheet.doors[door], @cases)
@@ -117,10 +125,11 @@ spec fn Assessment.has_fault(self) -> Bool {
 }
 
 pub fn Assessment.outcome(self) -> Outcome {
-  // The worksheet never passes while air is still or goes the wrong way at a required door.
+  // The worksheet never passes while air is still, goes the wrong way or is outside the limits at a
+  // required door.
   claim if result is :pass {
     every door in @sheet.doors {
-      not door.is_required or every case in @cases { case.scaled_flow(door) > 0 }
+      not door.is_required or every case in @cases { is_sound(door, case) }
     }
   }
 

@@ -3,6 +3,12 @@ import big { Integer }
 
 pub data Fraction { numerator: Integer, denominator: Integer } where denominator.sign() > 0
 
+pub fn Fraction.thousandths(count: Int) -> Fraction {
+  claim result.numerator.value() == count and result.denominator.value() == 1000
+
+  Fraction { numerator: Integer.from_int(count), denominator: Integer.from_int(1000) }
+}
+
 pub fn Fraction.sign(self) -> Int {
   claim result == if @numerator.value() > 0 { 1 } else if @numerator.value() < 0 { -1 } else { 0 }
 

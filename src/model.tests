@@ -93,11 +93,16 @@ pub fn Model.new(plan: Plan) -> Model {
   Model { plan, is_vented, numerators, determinant: determinant_of(matrix) }
 }
 
-// In thousandths of a L/s, times the determinant.
-pub fn Model.flow(self, door: Int, case: Int) -> i128? {
+// In Pa, times the determinant.
+pub fn Model.difference(self, door: Int, case: Int) -> i128? {
   (from, to) = @plan.sides_of(@plan.doors[door])
   if not (@is_vented[from] and @is_vented[to]) { return none }
-  (@numerators[case][from] - @numerators[case][to]) * @plan.doors[door].leakage.units()
+  @numerators[case][from] - @numerators[case][to]
+}
+
+// In thousandths of a L/s, times the determinant.
+pub fn Model.flow(self, door: Int, case: Int) -> i128? {
+  (try @difference(door, case)) * @plan.doors[door].leakage.units()
 }
 
 // The door's flows in the cases where they're known, which is all of them or none.
@@ -106,14 +111,20 @@ pub fn Model.flows(self, door: Int) -> List<i128> {
 }
 
 pub fn Model.fails_at(self, door: Int) -> Bool {
-  @plan.doors[door].is_required and not (@flows(door).min() is some(least) and least > 0)
+  @plan.doors[door].is_required and @verdict(door) != "pass"
+}
+
+// The cases in which a required door has this result.
+pub fn Model.cases_where(self, door: Int, verdict: Str) -> List<Int> {
+  List.filled_by(@plan.cases.size, case => case).filter(case => @verdict_in(door, case) == verdict)
 }
 
 pub fn Model.verdict(self, door: Int) -> Text {
   if @plan.cases.is_empty() { return "UNTESTED" }
   least = @flows(door).min() else return "UNSOLVED"
   if @plan.doors[door].is_required {
-    return if least > 0 { "pass" } else if least < 0 { "REVERSED" } else { "NO FLOW" }
+    failures = ["REVERSED", "NO FLOW", "TOO LOW", "TOO HIGH"]
+    return failures.first_where(failure => not @cases_where(door, failure).is_empty()) else "pass"
   }
 
   if least < 0 and @flows(door).any(flow => flow > 0) { "swings" } else { "free" }
@@ -122,7 +133,14 @@ pub fn Model.verdict(self, door: Int) -> Text {
 pub fn Model.verdict_in(self, door: Int, case: Int) -> Text {
   flow = @flow(door, case) else return "UNSOLVED"
   if not @plan.doors[door].is_required { return "free" }
-  if flow > 0 { "ok" } else if flow < 0 { "REVERSED" } else { "NO FLOW" }
+  if flow < 0 { return "REVERSED" }
+  if flow == 0 { return "NO FLOW" }
+
+  thousandths = 1000 * (@difference(door, case) else panic("its flow is known"))
+  (least, greatest) = @plan.doors[door].bounds()
+  if least is some(limit) and thousandths < @determinant * limit { return "TOO LOW" }
+  if greatest is some(limit) and thousandths > @determinant * limit { return "TOO HIGH" }
+  "ok"
 }
 
 pub fn Model.summary(self) -> Text {

@@ -10,9 +10,13 @@ type Tens = Int where 0 <= it <= 4
 // Round numbers give ties, still air and airtight doors. Fine ones use all three decimals.
 pub type Quantity = tens(Tens) | thousandths(Fine)
 
+// Limits are about as large as the plans' pressures, and whole ones are sometimes equaled.
+type FineLimit = Int where 0 <= it <= 6000
+pub type Limit = pascals(Tens) | thousandths(FineLimit)
+
 pub data RoomPlan { supply: Quantity, exhaust: Quantity }
 pub data HoodPlan { room: u8, open: Quantity, closed: Quantity }
-pub data DoorPlan { from: u8, to: u8, leakage: Quantity, is_required: Bool }
+pub data DoorPlan { from: u8, to: u8, leakage: Quantity, is_required: Bool, limits: [Limit?; 2] }
 
 // `switched` has a place for each hood.
 pub data CasePlan { default: Sash, switched: [Sash?; 6] }
@@ -40,6 +44,21 @@ pub fn Quantity.units(self) -> Int {
 }
 
 pub fn Quantity.amount(self) -> Amount { Thousandths.units(@units()) }
+
+fn Limit.units(self) -> Int {
+  match self {
+    :pascals(count) => count * 1000
+    :thousandths(count) => count
+  }
+}
+
+// The least and the greatest, in thousandths of a Pa. They're in order, and only on a required
+// door.
+pub fn DoorPlan.bounds(self) -> (Int?, Int?) {
+  if not @is_required { return (none, none) }
+  (first, second) = (@limits[0]?.units(), @limits[1]?.units())
+  if first is some(a) and second is some(b) and a > b { (second, first) } else { (first, second) }
+}
 
 // Side 0 is outside, and the rooms count from 1.
 pub fn Plan.side_of(self, hood: HoodPlan) -> Int { 1 + hood.room % @room_count }
@@ -78,12 +97,15 @@ pub fn Plan.sheet(self) -> Worksheet {
 
   for at, door in @doors {
     (from, to) = @sides_of(door)
+    (least, greatest) = door.bounds()
     sheet.doors.push(Door {
       name: "D{at}",
       from: side_place(from),
       to: side_place(to),
       leakage: door.leakage.amount(),
       is_required: door.is_required,
+      least_pa: least.map(units => Thousandths.units(units)),
+      greatest_pa: greatest.map(units => Thousandths.units(units)),
     })
   }
 

@@ -26,6 +26,27 @@ pub fn Pressures.at(self, place: Place) -> Fraction? {
   Fraction { numerator: try @numerators.get(place), denominator: @denominator }
 }
 
+// The pressure on the door's `from` side less that on its `to` side, in Pa times the denominator.
+// An unknown difference counts as 0.
+pub spec fn Pressures.scaled_difference(self, door: Door) -> Int {
+  from = @numerators.get(door.from) else return 0
+  to = @numerators.get(door.to) else return 0
+  from.value() - to.value()
+}
+
+// In Pa.
+pub fn Pressures.difference(self, door: Door) -> Fraction? {
+  claim (result is not none) == @knows_flow(door)
+  claim if result is some(difference) {
+    difference.numerator.value() == @scaled_difference(door)
+      and difference.denominator.value() == @scale()
+  }
+
+  from = try @numerators.get(door.from)
+  to = try @numerators.get(door.to)
+  Fraction { numerator: from.sub(to), denominator: @denominator }
+}
+
 // The model's flow through a door, in thousandths of a L/s times the denominator. An unknown flow
 // counts as 0, so it goes neither way.
 pub spec fn Pressures.scaled_flow(self, door: Door) -> Int {

@@ -35,8 +35,8 @@ pub table Effect | label: Str {
 
 pub fn Preview.effect(self, now: Assessment, door: Size) -> Effect {
   spec record = now.sheet.doors[door]
-  spec is_sound_now = now.always_goes_forward(record)
-  spec is_sound_then = @trial.always_goes_forward(record)
+  spec is_sound_now = now.is_always_sound(record)
+  spec is_sound_then = @trial.is_always_sound(record)
   claim if @only_changes_supply_of(now.sheet) {
     match result {
       :breaks => record.is_required and is_sound_now and not is_sound_then

@@ -37,6 +37,16 @@ fn findings(found: Assessment) -> Text {
     still = names_of_cases(found, at, :stalls)
     if not reversed.is_empty() { text.add("{subject} reverses in: {reversed.join(", ")}\n") }
     if not still.is_empty() { text.add("{subject} has no flow in: {still.join(", ")}\n") }
+    low = names_of_cases(found, at, :too_low)
+    if door.least_pa is some(least) and not low.is_empty() {
+      text.add("{subject} is too low, under {amount(least)} Pa, in: {low.join(", ")}\n")
+    }
+
+    high = names_of_cases(found, at, :too_high)
+    if door.greatest_pa is some(greatest) and not high.is_empty() {
+      text.add("{subject} is too high, over {amount(greatest)} Pa, in: {high.join(", ")}\n")
+    }
+
     if found.verdicts[at] is :unsolved { text.add("{subject} has a side with no pressure.\n") }
     if found.verdicts[at] is :untested { text.add("{subject} has no case to be tested in.\n") }
   }

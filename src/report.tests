@@ -1,6 +1,6 @@
 import ./model as plain { Model, hood_total, is_open, surplus, thousandths_text }
 import ./plans { Plan, side_name }
-import ./samples { building, wing }
+import ./samples { building, limited_wing, wing }
 
 const wing_report: [u8] = embed "../examples/wing-report.txt"
 
@@ -20,6 +20,18 @@ test "every way of failing has a finding" {
     .contains("D1 (Outside → A) has no case to be tested in.")
 }
 
+test "the findings name each case that's outside a limit, even if the door reverses in another" {
+  expect findings(Assessment.of(limited_wing(2.5, 15, supply: 230))).lines()[..2] == [
+    "D-101 (Corridor → Chemistry) is too low, under 2.5 Pa, in: All closed",
+    "D-101 (Corridor → Chemistry) is too high, over 15 Pa, in: All open",
+  ]
+  expect findings(Assessment.of(limited_wing(6, 12))).lines()[..3] == [
+    "D-101 (Corridor → Chemistry) reverses in: All closed",
+    "D-101 (Corridor → Chemistry) is too low, under 6 Pa, in: FH-1 only",
+    "D-101 (Corridor → Chemistry) is too high, over 12 Pa, in: All open",
+  ]
+}
+
 test "a worksheet that passes has no findings" {
   expect findings(Assessment.of(building([("A", 0, 5)], [("Outside", "A", 1)]))) == "None.\n"
 }
@@ -37,6 +49,17 @@ fn expected_findings(expected: Model) -> List<Text> {
 
     if not reversed.is_empty() { lines.push("{subject} reverses in: {reversed.join(", ")}") }
     if not still.is_empty() { lines.push("{subject} has no flow in: {still.join(", ")}") }
+    (least, greatest) = planned.bounds()
+    for (verdict, fault, limit) in [
+      ("TOO LOW", "too low, under", least),
+      ("TOO HIGH", "too high, over", greatest),
+    ] {
+      cases = expected.cases_where(door, verdict).map(case => "C{case}")
+      if limit is some(units) and not cases.is_empty() {
+        lines.push("{subject} is {fault} {thousandths_text(units)} Pa, in: {cases.join(", ")}")
+      }
+    }
+
     if expected.plan.cases.is_empty() {
       lines.push("{subject} has no case to be tested in.")
     } else if expected.flows(door).is_empty() {

@@ -9,6 +9,15 @@ pub fn wing() -> Worksheet {
   Worksheet.from_json(wing_json) catch _ { panic("the example is valid") }
 }
 
+// The example, with limits on D-101 and this supply to Chemistry.
+pub fn limited_wing(least: Amount, greatest: Amount, supply: Amount = 300) -> Worksheet {
+  var sheet = wing()
+  sheet.doors[1].least_pa = least
+  sheet.doors[1].greatest_pa = greatest
+  sheet.rooms[1].supply = supply
+  sheet
+}
+
 pub fn place(name: Str) -> Place {
   if name == "Outside" { :outside } else { :room(name) }
 }

@@ -1,4 +1,5 @@
 // Whether a door passes, over all of the operating cases.
+import ./fraction { Fraction }
 import ./pressures { Pressures }
 import ./worksheet { Door }
 
@@ -8,6 +9,8 @@ pub table Verdict | label: Str | label_in_case: Str {
   passes          | "pass"     | "ok"
   reverses        | "REVERSED" | "REVERSED"
   stalls          | "NO FLOW"  | "NO FLOW"
+  too_low         | "TOO LOW"  | "TOO LOW"
+  too_high        | "TOO HIGH" | "TOO HIGH"
   unsolved        | "UNSOLVED" | "UNSOLVED"
   untested        | "UNTESTED" | "UNTESTED"
   steady          | "free"     | "free"
@@ -23,10 +26,55 @@ fn direction(door: Door, pressures: Pressures) -> Int? {
   pressures.flow(door)?.sign()
 }
 
+pub spec fn is_under(door: Door, case: Pressures) -> Bool {
+  door.least_pa is some(least) and 1000 * case.scaled_difference(door) < least.units * case.scale()
+}
+
+pub spec fn is_over(door: Door, case: Pressures) -> Bool {
+  door.greatest_pa is some(greatest)
+    and 1000 * case.scaled_difference(door) > greatest.units * case.scale()
+}
+
+// Air crosses the door from its first side to its second, with a difference within its limits.
+pub spec fn is_sound(door: Door, case: Pressures) -> Bool {
+  case.scaled_flow(door) > 0 and not is_under(door, case) and not is_over(door, case)
+}
+
+// For a door whose air goes the required way in every case.
+fn judge_limits(door: Door, cases: [Pressures]) -> Verdict {
+  if door.least_pa is some(least) {
+    limit = Fraction.thousandths(least.units)
+    if cases.any(case => case.difference(door) is some(found) and found.is_below(limit)) {
+      return :too_low
+    }
+  }
+
+  if door.greatest_pa is some(greatest) {
+    limit = Fraction.thousandths(greatest.units)
+    if cases.any(case => case.difference(door) is some(found) and limit.is_below(found)) {
+      return :too_high
+    }
+  }
+
+  :passes
+}
+
 pub fn judge(door: Door, cases: [Pressures]) -> Verdict {
-  // A door passes exactly when air moves the required way in every case.
-  claim (result is :passes)
-    == (door.is_required and cases.size > 0 and every case in cases { case.scaled_flow(door) > 0 })
+  spec goes_forward = door.is_required
+    and cases.size > 0
+    and every case in cases { case.scaled_flow(door) > 0 }
+
+  // A door passes exactly when air moves the required way, within its limits, in every case.
+  claim (result is :passes) == (goes_forward and every case in cases { is_sound(door, case) })
+
+  // Limits only matter to a door that would pass without them, and too low comes first.
+  claim if door.least_pa is none and door.greatest_pa is none {
+    (result is :passes) == goes_forward
+  }
+
+  claim (result is :too_low) == (goes_forward and any case in cases { is_under(door, case) })
+  claim (result is :too_high)
+    == (goes_forward and result is not :too_low and any case in cases { is_over(door, case) })
 
   // A reversal is always flagged as one.
   claim (result is :reverses)
@@ -57,7 +105,7 @@ pub fn judge(door: Door, cases: [Pressures]) -> Verdict {
   if door.is_required and goes_back { return :reverses }
   if directions.has(none) { return :unsolved }
   if door.is_required {
-    return if directions.all(way => way == 1) { :passes } else { :stalls }
+    return if directions.all(way => way == 1) { judge_limits(door, cases) } else { :stalls }
   }
 
   if goes_back and directions.has(1) { :swings } else { :steady }

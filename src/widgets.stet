@@ -16,6 +16,7 @@ pub const muted = Style { dim: true }
 pub table verdict_style(result_of_door: Verdict) -> Style {
   :passes                => good
   :reverses or :stalls   => bad
+  :too_low or :too_high  => bad
   :unsolved or :untested => doubtful
   :steady or :swings     => Style {}
 }
