@@ -2,6 +2,7 @@
 import ./fraction { Fraction }
 import ./leak_paths { vented_places }
 import ./pressures { Pressures }
+import ./spread { Spread }
 import ./verdict { Verdict, is_over, is_sound, is_under, judge, weakest_case }
 import ./worksheet { Door, Room, Worksheet }
 
@@ -89,6 +90,8 @@ pub fn Assessment.least_flow(self, door: Size) -> Fraction? {
   weakest = try weakest_case(@sheet.doors[door], @cases)
   @cases[weakest].flow(@sheet.doors[door])
 }
+
+pub fn Assessment.spread(self, door: Size) -> Spread? { Spread.across(@sheet.doors[door], @cases) }
 
 pub fn Assessment.is_failing(self, door: Size) -> Bool {
   claim result == @falls_short(@sheet.doors[door])

@@ -20,6 +20,8 @@ pub fn Fraction.is_below(self, other: Fraction) -> Bool {
     == (@numerator.value() * other.denominator.value()
       < other.numerator.value() * @denominator.value())
 
+  // The cases of one worksheet share a denominator, which can have thousands of digits.
+  if @denominator == other.denominator { return @numerator.compare(other.numerator) < 0 }
   @numerator.mul(other.denominator).compare(other.numerator.mul(@denominator)) < 0
 }
 

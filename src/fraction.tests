@@ -14,4 +14,5 @@ test "rounding doesn't hide a direction" {
 test "fractions are compared by value" {
   expect over(2, 7).is_below(over(1, 3)) and over(-1, 3).is_below(over(-2, 7))
   expect not over(1, 2).is_below(over(2, 4))
+  expect [-2, -1, 0].map(n => over(n, 3).is_below(over(-1, 3))) == [true, false, false]
 }

@@ -187,6 +187,18 @@ pub fn Model.pressure_text(self, side: Int, case: Int) -> Text {
 
 pub fn Model.flow_text(self, flow: i128?) -> Text { rounded_text(flow, @determinant * 1000) }
 
+pub fn Model.difference_text(self, door: Int, case: Int) -> Text {
+  rounded_text(@difference(door, case), @determinant)
+}
+
+// The door's lowest difference and its highest.
+pub fn Model.spread_texts(self, door: Int) -> (Text, Text) {
+  known = List.filled_by(@plan.cases.size, case => @difference(door, case)).filter_map(each => each)
+  (rounded_text(known.min(), @determinant), rounded_text(known.max(), @determinant))
+}
+
+pub fn limit_text(units: Int?) -> Text { units.map(each => thousandths_text(each)) else "none" }
+
 pub fn Model.sides_text(self, door: Int) -> Text {
   (from, to) = @plan.sides_of(@plan.doors[door])
   "{side_name(from)} {if @plan.doors[door].is_required { "→" } else { "↔" }} {side_name(to)}"

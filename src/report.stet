@@ -2,7 +2,7 @@
 import unicode { format_table }
 import ./assessment { Assessment }
 import ./verdict { Verdict, weakest_case }
-import ./wording { amount, destination, required_way, solved, thousandths }
+import ./wording { amount, destination, limit, required_way, solved, thousandths }
 import ./worksheet { Worksheet }
 
 pub const heading = "LABORATORY AIRFLOW BALANCING REPORT"
@@ -12,6 +12,8 @@ const model = """
   A door's flow is its leakage times the pressure difference across it, and is
   positive from its first side to its second. Air must cross a door marked →
   that way in every case. One marked ↔ has no required way.
+  A door's difference is its first side's pressure less its second's. It must
+  be within the door's least and greatest in every case, before any rounding.
 
   """
 
@@ -78,6 +80,22 @@ fn door_table(found: Assessment) -> Text {
   format_table(rows, [:left, :left, :right, :left, :right])
 }
 
+fn difference_table(found: Assessment) -> Text {
+  var rows: List<List<Text>> = [["Door", "Least allowed", "Greatest allowed", "Lowest", "Highest"]]
+  for at, door in found.sheet.doors {
+    spread = found.spread(at)
+    rows.push([
+      door.name,
+      limit(door.least_pa),
+      limit(door.greatest_pa),
+      solved(spread?.lowest),
+      solved(spread?.highest),
+    ])
+  }
+
+  format_table(rows, [:left, :right, :right, :right, :right])
+}
+
 fn hood_table(sheet: Worksheet) -> Text {
   var rows: List<List<Text>> = [["Hood", "Room", "Open", "Closed"]]
   for hood in sheet.hoods {
@@ -104,12 +122,13 @@ fn case_tables(found: Assessment, at: Size) -> Text {
     ])
   }
 
-  var doors: List<List<Text>> = [["Door", "Sides", "Flow", "Air goes to", "Result"]]
+  var doors: List<List<Text>> = [["Door", "Sides", "Difference", "Flow", "Air goes to", "Result"]]
   for number, door in sheet.doors {
     flow = found.cases[at].flow(door)
     doors.push([
       door.name,
       required_way(door),
+      solved(found.cases[at].difference(door)),
       solved(flow),
       destination(door, flow),
       found.verdict_in(number, at).label_in_case,
@@ -119,7 +138,7 @@ fn case_tables(found: Assessment, at: Size) -> Text {
   parts: List<Text> = [
     "Open hoods: {if open_hoods.is_empty() { "none" } else { open_hoods.join(", ") }}\n",
     format_table(rooms, [:left, :right, :right, :right, :right, :right]),
-    format_table(doors, [:left, :left, :right]),
+    format_table(doors, [:left, :left, :right, :right]),
   ]
   parts.join("\n")
 }
@@ -128,6 +147,7 @@ pub fn text(found: Assessment) -> Text {
   var report = "{heading}\n\n{found.summary()}\n\n{model}"
   report.add(section("Findings", findings(found)))
   report.add(section("Doors", door_table(found)))
+  report.add(section("Pressure differences", difference_table(found)))
   report.add(section("Hoods", hood_table(found.sheet)))
   for at, case in found.sheet.cases {
     report.add(section("Case: {case.name}", case_tables(found, at)))

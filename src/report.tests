@@ -1,4 +1,4 @@
-import ./model as plain { Model, hood_total, is_open, surplus, thousandths_text }
+import ./model as plain { Model, hood_total, is_open, limit_text, surplus, thousandths_text }
 import ./plans { Plan, side_name }
 import ./samples { building, limited_wing, wing }
 
@@ -91,6 +91,20 @@ fn expected_doors(expected: Model) -> List<Text> {
   lines
 }
 
+fn expected_differences(expected: Model) -> List<Text> {
+  var lines: List<Text> = [
+    "Pressure differences",
+    "Door Least allowed Greatest allowed Lowest Highest",
+  ]
+  for door, planned in expected.plan.doors {
+    (least, greatest) = planned.bounds()
+    (lowest, highest) = expected.spread_texts(door)
+    lines.push("D{door} {limit_text(least)} {limit_text(greatest)} {lowest} {highest}")
+  }
+
+  lines
+}
+
 fn figures(units: [Int]) -> Text { units.map(each => thousandths_text(each)).join(" ") }
 
 fn expected_hoods(plan: Plan) -> List<Text> {
@@ -126,10 +140,11 @@ fn expected_case(expected: Model, case: Int) -> List<Text> {
     lines.push("{side_name(side)} {air} {expected.pressure_text(side, case)}")
   }
 
-  lines.push("Door Sides Flow Air goes to Result")
+  lines.push("Door Sides Difference Flow Air goes to Result")
   for door in 0..plan.doors.size {
     crossing = "{expected.flow_text(expected.flow(door, case))} {expected.destination(door, case)}"
-    lines.push("D{door} {expected.sides_text(door)} {crossing} {expected.verdict_in(door, case)}")
+    subject = "D{door} {expected.sides_text(door)} {expected.difference_text(door, case)}"
+    lines.push("{subject} {crossing} {expected.verdict_in(door, case)}")
   }
 
   lines
@@ -138,7 +153,8 @@ fn expected_case(expected: Model, case: Int) -> List<Text> {
 test "every figure and finding is the model's" (plan: Plan) {
   expected = Model.new(plan)
   var lines: List<Text> = ["LABORATORY AIRFLOW BALANCING REPORT", expected.summary(), "Findings"]
-  lines += expected_findings(expected) + expected_doors(expected) + expected_hoods(plan)
+  lines += expected_findings(expected) + expected_doors(expected)
+  lines += expected_differences(expected) + expected_hoods(plan)
   for case in 0..plan.cases.size { lines += expected_case(expected, case) }
 
   // The published report checks the layout and the fixed paragraph.

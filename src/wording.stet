@@ -7,7 +7,9 @@ pub fn thousandths(count: i128) -> Text { decimal.text(count, 3).without_trailin
 
 pub fn amount(value: Amount) -> Text { thousandths(value.units) }
 
-// A pressure or a flow.
+pub fn limit(value: Amount?) -> Text { value.map(pascals => amount(pascals)) else "none" }
+
+// A pressure, a difference or a flow.
 pub fn solved(value: Fraction?) -> Text { value?.signed_text() else "unknown" }
 
 pub fn arrow(door: Door) -> Text {
