@@ -7,10 +7,11 @@ test "opening a hood turns a door's air round" {
   var screen = Screen.new(wing())
   before = screen.press("2")
   expect before.contains("! All closed") and not before.contains("! All open")
-  expect before.contains("D-101 Corridor -30.00 REVERSED")
+  expect before.contains("D-101 Corridor -30.00 -1.50 REVERSED")
 
   after = screen.press("\t{down} ")
-  expect after.contains("FH-2 Chemistry open 200") and after.contains("D-101 Chemistry +110.00 ok")
+  expect after.contains("FH-2 Chemistry open 200")
+    and after.contains("D-101 Chemistry +110.00 +5.50 ok")
   expect after.contains("2 of 2 doors pass")
   screen.press(" ")
   expect screen.app.found.sheet == wing()

@@ -1,10 +1,10 @@
-// Every door's verdict, and the selected door's flow in each case.
+// Every door's verdict, and the selected door's limits, and its flow and difference in each case.
 import extra/term_ui as ui
 import ./app { App }
 import ./assessment { Assessment }
 import ./edits { Target }
 import ./widgets { Row, name_column, number_column, row_table, verdict_style }
-import ./wording { amount, arrow, solved }
+import ./wording { amount, arrow, limit, solved }
 
 pub fn show(edit app: App) {
   claim app.counts_changes_since(old app)
@@ -17,8 +17,9 @@ pub fn show(edit app: App) {
   columns = [
     name_column("Door"),
     ui.TableColumn { title: "Required way", width: :weighted(2) },
-    number_column("Leakage"),
+    number_column("Leak"),
     number_column("Least L/s"),
+    widgets.spread_column(),
     number_column("Result"),
   ]
   ui.panel("Doors over all cases", height: :weighted(3), () => {
@@ -38,7 +39,7 @@ fn door_row(found: Assessment, at: Size) -> Row {
   least = solved(found.least_flow(at))
   Row {
     names: [:name(door.name), :sides(door.from.title(), arrow(door), door.to.title())],
-    figures: [amount(door.leakage), least, verdict.label],
+    figures: [amount(door.leakage), least, widgets.spread_figure(found.spread(at)), verdict.label],
     style: verdict_style(verdict),
   }
 }
@@ -49,6 +50,7 @@ fn case_panel(edit app: App) {
   columns = widgets.crossing_columns("Case")
   count = app.found.cases.size
   ui.panel("{door.name} in each case", height: :weighted(2), () => {
+    ui.text("Limits in Pa: least {limit(door.least_pa)}, greatest {limit(door.greatest_pa)}")
     app.cursor.case = row_table("door cases", columns, count, app.cursor.case, at => {
       widgets.crossing_row(app.found.sheet.cases[at].name, app.found.value, app.cursor.door, at)
     })

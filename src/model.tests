@@ -215,6 +215,15 @@ pub fn Model.overall_text(self, door: Int) -> Text {
   "{@flow_text(@flows(door).min())} {@verdict(door)}"
 }
 
+// A list's row for a door, with its lowest and highest difference between `start` and `end`. If
+// either is long, the highest has a second row to itself.
+pub fn Model.spread_rows(self, door: Int, start: Str, end: Str) -> List<Text> {
+  (lowest, highest) = @spread_texts(door)
+  if lowest.size > 7 or highest.size > 7 { return ["{start} {lowest} to {end}", highest] }
+  ["{start} {lowest} {highest} {end}"]
+}
+
 pub fn Model.crossing_text(self, door: Int, case: Int) -> Text {
-  "{@destination(door, case)} {@flow_text(@flow(door, case))} {@verdict_in(door, case)}"
+  figures = "{@flow_text(@flow(door, case))} {@difference_text(door, case)}"
+  "{@destination(door, case)} {figures} {@verdict_in(door, case)}"
 }

@@ -5,6 +5,7 @@ import ./app { App }
 import ./assessment { Assessment }
 import ./caption { Caption }
 import ./edits { Target }
+import ./spread { Spread }
 import ./verdict { Verdict }
 import ./wording { destination, solved }
 
@@ -55,6 +56,19 @@ pub fn number_column(title: Str) -> ui.TableColumn {
   ui.TableColumn { title, width: :fit, align: :right }
 }
 
+pub fn spread_column() -> ui.TableColumn { number_column("Low Pa High Pa") }
+
+// Long numbers go one above the other, so that they leave the names their room.
+pub fn spread_figure(spread: Spread?) -> Text {
+  (low, high) = (solved(spread?.lowest), solved(spread?.highest))
+  width = "High Pa".size
+  if max(low.size, high.size) <= width {
+    "{low} {high.pad_start(width)}"
+  } else {
+    "{low} to\n{high}"
+  }
+}
+
 // If there's no room even for its shortest form, it wraps, so that the name's end is still seen.
 pub fn caption_text(content: Caption, style: Style = Style {}, align: ui.Align = :left) {
   ui.with_size(height: :fit, (width, _) => ui.text(content.fit(width), style, align))
@@ -77,15 +91,20 @@ pub fn row_table(
   ui.table_list(name, columns, count, selected, takes_focus: takes_focus, (at, column) => {
     row = rows.get_or_insert_by(at, () => row_at(at))
     if row.names.get(column) is some(content) { return caption_text(content, row.style) }
-    ui.label(row.figures[column - row.names.size], style: row.style, align: columns[column].align)
+    ui.column(
+      () => for line in row.figures[column - row.names.size].lines() {
+        ui.label(line, style: row.style, align: columns[column].align)
+      }
+    )
   })
 }
 
-pub fn crossing_columns(first_title: Str) -> [ui.TableColumn; 4] {
+pub fn crossing_columns(first_title: Str) -> [ui.TableColumn; 5] {
   [
     name_column(first_title),
     name_column("Air goes to"),
     number_column("L/s"),
+    number_column("Pa"),
     number_column("Result"),
   ]
 }
@@ -93,10 +112,11 @@ pub fn crossing_columns(first_title: Str) -> [ui.TableColumn; 4] {
 // How air crosses one door in one case.
 pub fn crossing_row(title: Str, found: Assessment, door: Size, case: Size) -> Row {
   flow = found.cases[case].flow(found.sheet.doors[door])
+  difference = found.cases[case].difference(found.sheet.doors[door])
   in_case = found.verdict_in(door, case)
   Row {
     names: [:name(title), :name(destination(found.sheet.doors[door], flow))],
-    figures: [solved(flow), in_case.label_in_case],
+    figures: [solved(flow), solved(difference), in_case.label_in_case],
     style: verdict_style(in_case),
   }
 }
