@@ -210,11 +210,6 @@ pub fn Model.destination(self, door: Int, case: Int) -> Text {
   if flow > 0 { side_name(to) } else if flow < 0 { side_name(from) } else { "neither" }
 }
 
-// The least flow and the verdict, as the screen's tables show them.
-pub fn Model.overall_text(self, door: Int) -> Text {
-  "{@flow_text(@flows(door).min())} {@verdict(door)}"
-}
-
 // A list's row for a door, with its lowest and highest difference between `start` and `end`. If
 // either is long, the highest has a second row to itself.
 pub fn Model.spread_rows(self, door: Int, start: Str, end: Str) -> List<Text> {

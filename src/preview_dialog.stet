@@ -111,10 +111,9 @@ fn comparison(edit app: App, shown: Preview) {
 
   columns = [
     name_column("Door"),
-    number_column("Least L/s now"),
-    number_column("Result"),
-    number_column("  Least L/s then"),
-    number_column("Result"),
+    number_column("Result now"),
+    number_column("  Result then"),
+    widgets.spread_column(),
     number_column("Effect"),
   ]
   doors = shown.doors_by_effect(app.found.value)
@@ -132,10 +131,9 @@ fn comparison_row(now: Assessment, shown: Preview, door: Size) -> Row {
   Row {
     names: [:name(now.sheet.doors[door].name)],
     figures: [
-      solved(now.least_flow(door)),
       now.verdicts[door].label,
-      solved(shown.trial.least_flow(door)),
       shown.trial.verdicts[door].label,
+      widgets.spread_figure(shown.trial.spread(door)),
       shown.effect(now, door).label,
     ],
     style: widgets.verdict_style(shown.trial.verdicts[door]),

@@ -9,7 +9,7 @@ test "a preview shows the effect of a supply, and Esc leaves the worksheet as it
   shown = screen.press("{down}p250")
   expect shown.contains("Supply: 300 → 250 L/s")
   expect shown.contains("Pressure in All closed: +8.90 → +5.40 Pa")
-  expect shown.contains("D-101 -30.00 REVERSED +20.00 pass mends")
+  expect shown.contains("D-101 REVERSED pass +1.00 +15.00 mends")
   expect not screen.press(escape).contains("Preview")
   expect screen.app.found.sheet == wing() and screen.app.revision == 0
 }
@@ -21,8 +21,8 @@ test "the pressure that it compares is the selected case's" {
 
 test "steps find where a door turns, Enter applies that, and u undoes it" {
   var screen = Screen.new(wing())
-  expect screen.press("{down}p[[[").contains("REVERSED 0.00 NO FLOW")
-  expect screen.press("<").contains("+1.00 pass mends")
+  expect screen.press("{down}p[[[").contains("REVERSED NO FLOW 0.00 +14.00")
+  expect screen.press("<").contains("pass +0.05 +14.05 mends")
   expect screen.press("\r").contains("Supply 269 - exhaust 150")
   screen.press("u")
   expect screen.app.found.sheet == wing()
@@ -31,8 +31,8 @@ test "steps find where a door turns, Enter applies that, and u undoes it" {
 test "a door that the change would break comes first" {
   var screen = Screen.new(wing())
   rows = screen.press("{down}{down}p300").lines()
-  header = rows.find_where(row => row.contains("Least L/s now")) else panic("there's a table")
-  expect rows[header + 1].contains("D-102 +60.00 pass -40.00 REVERSED BREAKS")
+  header = rows.find_where(row => row.contains("Result now")) else panic("there's a table")
+  expect rows[header + 1].contains("D-102 pass REVERSED -3.20 +5.60 BREAKS")
 }
 
 test "a supply that isn't a number can't be applied" {
@@ -62,14 +62,15 @@ test "the comparison is the model's, with the worst news first" (
 
   var expected = List<Text>()
   for (fails_now, fails_then, effect) in [
-    (false, true, " BREAKS"),
-    (true, false, " mends"),
+    (false, true, "BREAKS"),
+    (true, false, "mends"),
     (true, true, ""),
     (false, false, ""),
   ] {
     for door in 0..plan.doors.size {
       if now.fails_at(door) == fails_now and then.fails_at(door) == fails_then {
-        expected.push("D{door} {now.overall_text(door)} {then.overall_text(door)}{effect}")
+        start = "D{door} {now.verdict(door)} {then.verdict(door)}"
+        expected += then.spread_rows(door, start, effect).map(row => copy row.trim())
       }
     }
   }
@@ -84,7 +85,7 @@ test "a signed entry is a change to the worksheet's supply" {
   var screen = Screen.new(wing())
   less = screen.press("{down}p-5")
   expect less.contains("Supply: 300 → 295 L/s") and less.contains("(L/s): -5 ")
-  expect less.contains("+8.90 → +8.55") and less.contains("D-101 -30.00 REVERSED -25.00")
+  expect less.contains("+8.90 → +8.55") and less.contains("D-101 REVERSED REVERSED -1.25")
   more = screen.press("{backspace}{backspace}+20")
   expect more.contains("Supply: 300 → 320 L/s") and more.contains("+8.90 → +10.30")
   screen.press(escape)

@@ -62,7 +62,7 @@ test "wherever a name is listed, its start and its last four characters are show
   views: List<(Text, List<Text>)> = [
     ("", ["{door} to {lab} "]),
     (down, ["{hood} 9 ", "{door} from {hall} "]),
-    ("p", ["{door} +11.00 pass "]),
+    ("p", ["{door} pass pass +"]),
     ("2", [case, "{hood} {lab} closed", "{door} {lab} +"]),
     ("3", ["{door} {hall} → {lab} ", "D2 {hall} → Outside ", "{case} {lab} +"]),
     ("\r", ["From ◂ {hall} ▸", "To ◂ {lab} ▸"]),
