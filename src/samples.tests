@@ -33,3 +33,29 @@ pub fn building(rooms: [(Str, Amount, Amount)], doors: [(Str, Str, Amount)]) -> 
 
   sheet
 }
+
+// A corridor and two rooms that are joined in a ring by doors A, B and C, with these least limits.
+pub fn suite(a: Amount? = none, b: Amount? = none, c: Amount? = none) -> Worksheet {
+  var sheet = building(
+    [("Corridor", 300, 0), ("Prep", 100, 160), ("Lab", 100, 250)],
+    [
+      ("Outside", "Corridor", 50),
+      ("Corridor", "Prep", 20),
+      ("Corridor", "Lab", 20),
+      ("Prep", "Lab", 10),
+    ],
+  )
+
+  for at, (name, least_pa) in [("E", none), ("A", a), ("B", b), ("C", c)] {
+    sheet.doors[at] = Door { ..sheet.doors[at], name, least_pa, is_required: at > 0 }
+  }
+
+  sheet
+}
+
+// One room, which has to be at least 2.5 Pa above outside.
+pub fn clean_room() -> Worksheet {
+  var sheet = building([("Clean", 50, 50)], [("Clean", "Outside", 0.333)])
+  sheet.doors[0] = Door { ..sheet.doors[0], name: "G", least_pa: 2.5 }
+  sheet
+}
