@@ -7,6 +7,7 @@ import ./preview { Preview }
 import ./report
 import ./supply_field { SupplyField }
 import ./wording
+import ./working_supplies { WorkingSupplies }
 import ./worksheet { Amount, Door, Problem, Worksheet }
 
 // The page that's showing, and the selected row of each list.
@@ -38,6 +39,9 @@ pub type App {
   pub save_error: Text? = none,
 }
   claim if @preview is some(shown) { shown.only_changes_supply_of(@found.sheet) }
+  claim if @preview is some(shown) {
+    shown.works == WorkingSupplies.find(@found.value, shown.room)
+  }
   claim if @cached_report is some(lines) { lines.value == lines_of_report(@found.value) }
   claim every method {
     @revision > old @revision
@@ -190,14 +194,16 @@ pub fn App.start_preview(edit self, room: Size) {
 
   @supply_field = SupplyField {}
   @cursor.preview_row = 0
-  @try_supply(room, @found.sheet.rooms[room].supply)
+  @preview = Preview.new(@found, room)
 }
 
-pub fn App.try_supply(edit self, room: Size, supply: Amount) {
+pub fn App.try_supply(edit self, supply: Amount) {
   claim identical(self, App { ..old self, preview: @preview })
-  claim @preview is some(shown) and shown.room == room and shown.supply() == supply
+  claim if old @preview is some(before) {
+    @preview is some(shown) and shown.room == before.room and shown.supply() == supply
+  }
 
-  @preview = Preview.new(@found.sheet, room, supply)
+  @preview = @preview?.with_supply(supply)
 }
 
 pub fn App.discard_preview(edit self) {

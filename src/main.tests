@@ -4,7 +4,7 @@ import sockets { FakeSignals }
 import system { FakeDisk, FakeEnv, FakeLog, FakeStdin, FakeStdout }
 import unix { FakeTerminal }
 import ./assessment { Assessment }
-import ./samples { wing_json }
+import ./samples { limited_wing, wing_json }
 import ./worksheet { Worksheet }
 
 with Env = FakeEnv { vars: Map(), arguments: ["wing.json"] },
@@ -66,6 +66,14 @@ test "the report is of the worksheet as it stands" {
   saved = Worksheet.from_json(Fs.files["wing.json"])
   expect saved.rooms[4].name == "Office"
   expect Fs.files["wing-report.txt"] == report.text(Assessment.of(saved)).bytes
+}
+
+test "limits and a supply from the preview are there when the file is opened again" {
+  run_as_written()
+  Fs.files["wing.json"] = copy wing_json
+  Stdin.after(1s, "3\x1b[B\r\t\t\t\t\t2.5\t20\r1\x1b[Bpm\rq")
+  expect main() == 0
+  expect storage.open("wing.json").1 == limited_wing(2.5, 20, supply: 185)
 }
 
 test "the report never replaces the worksheet" {

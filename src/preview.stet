@@ -1,8 +1,10 @@
 // What would happen if one room had another supply.
 import ./assessment { Assessment }
+import ./working_supplies { WorkingSupplies }
 import ./worksheet { Amount, Room, Worksheet }
 
-pub data Preview { room: Size, trial: Frozen<Assessment> }
+// `works` is found once, since it doesn't depend on the supply that's tried.
+pub data Preview { room: Size, trial: Frozen<Assessment>, works: WorkingSupplies }
 
 pub spec fn Preview.only_changes_supply_of(self, sheet: Worksheet) -> Bool {
   tried = @trial.sheet
@@ -13,14 +15,21 @@ pub spec fn Preview.only_changes_supply_of(self, sheet: Worksheet) -> Bool {
     and every at, room in sheet.rooms { at == @room or tried.rooms[at] == room }
 }
 
-pub fn Preview.new(sheet: Worksheet, room: Size, supply: Amount) -> Preview {
-  require room < sheet.rooms.size
-  claim result.room == room and result.only_changes_supply_of(sheet) and result.supply() == supply
+// It starts with the supply that the room has now.
+pub fn Preview.new(now: Frozen<Assessment>, room: Size) -> Preview {
+  require room < now.sheet.rooms.size
 
-  var tried = sheet
-  tried.rooms[room].supply = supply
+  Preview { room, trial: now, works: WorkingSupplies.find(now.value, room) }
+}
+
+pub fn Preview.with_supply(self, supply: Amount) -> Preview {
+  claim result.room == @room and result.works == @works
+  claim result.only_changes_supply_of(@trial.sheet) and result.supply() == supply
+
+  var tried = @trial.sheet
+  tried.rooms[@room].supply = supply
   trial = Assessment.of(tried) catch _ { panic("a supply can't make a worksheet invalid") }
-  Preview { room, trial: Frozen.of(trial) }
+  Preview { ..self, trial: Frozen.of(trial) }
 }
 
 pub fn Preview.supply(self) -> Amount { @trial.sheet.rooms[@room].supply }

@@ -30,7 +30,7 @@ pub fn show(edit app: App) {
       comparison(edit app, shown)
       ui.column(() => {
         widgets.key_hints("0-9 new supply, +/- type a change, ]/[ step by 10, >/< step by 1")
-        widgets.key_hints("↑↓ scroll, Enter apply, Esc discard")
+        widgets.key_hints("m middle of what works, ↑↓ scroll, Enter apply, Esc discard")
       })
 
       if ui.is_pressed(:escape) { app.discard_preview() }
@@ -39,15 +39,19 @@ pub fn show(edit app: App) {
 }
 
 // Sees each event before the field does, and returns true if the field shouldn't get it.
-fn handle_step(edit field: SupplyField, previewed: Amount, event: tui.Event) -> Bool {
+fn handle_step(edit field: SupplyField, shown: Preview, event: tui.Event) -> Bool {
   for (key, liters) in steps {
     if event == :key(:char(key), :plain) {
-      field = SupplyField.stepped(previewed, liters)
+      field = SupplyField.stepped(shown.supply(), liters)
       return true
     }
   }
 
   match event {
+    :key(:char('m'), :plain) => {
+      if shown.works is :range(span) { field = SupplyField.stepped(span.middle(), 0) }
+      return true
+    }
     :key(:char(typed), :plain) if field.is_stepped and typed is '0'..='9' | '.' | '+' | '-' => {
       field = SupplyField { text: "{typed}" }
       return true
@@ -70,7 +74,7 @@ fn supply_input(edit app: App, shown: Preview, current: Amount) {
       and supply == shown.supply()
   }
 
-  ui.intercept_keys(event => handle_step(edit app.supply_field, shown.supply(), event))
+  ui.intercept_keys(event => handle_step(edit app.supply_field, shown, event))
 
   var is_entered = false
   ui.row(() => {
@@ -87,16 +91,13 @@ fn supply_input(edit app: App, shown: Preview, current: Amount) {
     return ui.text(message, style: widgets.bad)
   }
 
-  if supply != shown.supply() {
-    app.try_supply(shown.room, supply)
-  } else if is_entered {
-    app.apply_preview()
-  }
+  if supply != shown.supply() { app.try_supply(supply) } else if is_entered { app.apply_preview() }
 }
 
 fn overview(app: App, shown: Preview) {
   room = app.found.sheet.rooms[shown.room]
   ui.text("Supply: {amount(room.supply)} → {amount(shown.supply())} L/s")
+  ui.text(shown.works.text(app.found.sheet))
   if app.pressures()?.at(room.place()) is some(now) {
     case = app.found.sheet.cases[app.cursor.case]
     then = solved(shown.trial.cases[app.cursor.case].at(room.place()))

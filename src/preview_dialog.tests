@@ -1,8 +1,9 @@
 import ./model { Model, thousandths_text }
 import ./plans { Plan, Quantity, Steps }
-import ./samples { building, wing }
+import ./samples { building, clean_room, limited_wing, suite, wing }
 import ./screen { Screen, backspace, clear, down, escape, right }
-import ./worksheet { Thousandths }
+import ./supply_model { works_text }
+import ./worksheet { Thousandths, Worksheet }
 
 test "a preview shows the effect of a supply, and Esc leaves the worksheet as it was" {
   var screen = Screen.new(wing())
@@ -59,6 +60,7 @@ test "the comparison is the model's, with the worst news first" (
   var screen = Screen.large(plan.sheet())
   rows = screen.rows_after("{down.repeat(steps)}p{thousandths_text(supply.units())}")
   expect rows.has(then.summary())
+  expect rows.has(works_text(plan, min(steps + 1, plan.room_count)))
 
   var expected = List<Text>()
   for (fails_now, fails_then, effect) in [
@@ -135,6 +137,65 @@ test "a stepped number can be edited, but a scroll or a paste doesn't add to it"
 
   var screen = Screen.new(wing())
   expect screen.press("{down}p[{keys}").contains("Supply: 300 → {supply} L/s")
+}
+
+test "m previews the middle of the supplies that work, and only Enter applies it" {
+  var screen = Screen.new(wing())
+  expect screen.press("{down}p").contains("Works: 0 to 269.999 L/s")
+  expect screen.press("m").contains("Supply: 300 → 134.999 L/s")
+  screen.press(escape)
+
+  expect screen.enter_limits(1, "2.5", "20").contains("+12.50 REVERSED")
+  rows = screen.rows_after("1pm")
+  expect rows.has("Works: 150 to 220 L/s") and rows.has("Supply: 300 → 185 L/s")
+  expect rows.has("New supply (L/s): 185") and rows.has("D-101 REVERSED pass +4.25 +18.25 mends")
+  expect rows.any(row => row.starts_with("m middle of what works"))
+  screen.press(escape)
+  expect screen.app.found.sheet == limited_wing(2.5, 20)
+  screen.press("pm\r")
+  expect screen.app.found.sheet == limited_wing(2.5, 20, supply: 185)
+}
+
+test "m is like a step, whatever was typed before it" {
+  before = each("", "900", "25x", "-301", "]")
+  (after, supply) = each(("", "185"), ("]", "195"), ("2", "2"), ("-5", "295"), (backspace, "18"))
+  var screen = Screen.new(limited_wing(2.5, 20))
+  expect screen.press("{down}p{before}").contains("Works: 150 to 220 L/s")
+  expect screen.press("m{after}").contains("Supply: 300 → {supply} L/s")
+}
+
+test "with no range, m changes nothing" {
+  (sheet, keys, line) = each(
+    (limited_wing(2.5, 15, supply: 230), "{down}p", "No supply works: D-101"),
+    (suite(a: 6, c: 2), "{down}p", "No supply works: C needs more than A allows"),
+    (Worksheet { ..wing(), cases: [] }, "{down}p", "Works: unknown"),
+  )
+
+  var screen = Screen.new(sheet)
+  before = screen.press(keys + each("", "25", "]"))
+  field = screen.app.supply_field
+  expect before.contains(line) and screen.press("m") == before and screen.app.supply_field == field
+}
+
+test "another room's door breaks just past the range, and stops counting once it fails" {
+  var screen = Screen.new(suite(b: 6, c: 2))
+  expect not screen.press("{down}p130").contains("BREAKS")
+  rows = screen.rows_after("{backspace}1")
+  expect rows.has("Works: 90 to 130 L/s") and rows.has("B pass TOO LOW +5.99 +5.99 BREAKS")
+  screen.press(escape)
+  expect screen.enter_limits(2, "7", "").contains("TOO LOW")
+  expect screen.press("1p").contains("Works: 90 to 209.999 L/s")
+}
+
+test "m takes the smallest of an open range, and no supply helps an airtight door" {
+  var screen = Screen.new(clean_room())
+  expect screen.press("p").contains("Works: 50.833 L/s or more")
+  expect screen.press("m\r").contains("PASS: 1 of 1")
+  expect screen.app.found.sheet.rooms[0].supply == 50.833
+
+  rows = screen.rows_after("dHatch\tClean\tOutside\t\t0\t1\r3")
+  expect rows.has("Hatch Clean → Outside 0 0.00 +2.50 +2.50 NO FLOW")
+  expect screen.press("1p").contains("No supply works: Hatch")
 }
 
 type Sign = unsigned | plus | minus

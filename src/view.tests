@@ -26,6 +26,7 @@ const moves: List<Text> = [
   "p",
   "-",
   "[",
+  "m",
   "d",
   down,
   right,

@@ -1,5 +1,4 @@
 import ./plans { Plan, Quantity }
-import ./preview { Preview }
 import ./samples { building, clean_room, limited_wing, suite, wing }
 import ./span { largest_supply }
 import ./supply_model { works_text }
@@ -80,7 +79,9 @@ test "each room's line is the model's" (plan: Plan) {
 
 // Solves the worksheet again, so it doesn't take the model to be linear.
 fn works_when_tried(now: Assessment, room: Size, supply: Amount) -> Bool {
-  then = Preview.new(now.sheet, room, supply).trial
+  var tried = now.sheet
+  tried.rooms[room].supply = supply
+  then = Assessment.of(tried)
   place = now.sheet.rooms[room].place()
   List.filled_by(now.sheet.doors.size, at => at).all(at => {
     door = now.sheet.doors[at]
