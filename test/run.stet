@@ -65,6 +65,8 @@ fn large_building() -> Worksheet {
         to: lab.place(),
         leakage,
         is_required: true,
+        least_pa: 1.5,
+        greatest_pa: 60,
       }
 
       sheet.rooms.push(lab)
@@ -83,6 +85,8 @@ fn large_building() -> Worksheet {
         from: :room("Lab {number - 1}"),
         leakage: 0.5,
         is_required: false,
+        least_pa: none,
+        greatest_pa: none,
       })
     }
   }
@@ -107,7 +111,12 @@ fn main() {
   io.save("lab.json", large_building().to_json())
   drive([
     ("", "PASS: 300 of 300 doors pass in 20 cases"),
-    ("\x1b[Bp200", "BREAKS"),
+    ("\x1b[Bp", "Works: 0 to 145.914 L/s"),
+    ("m", "Supply: 100 → 72.957"),
+    ("145.915", "FAIL: 299 of 300"),
+    ("\x7f4", "PASS: 300 of 300"),
+    ("\x15200", "Supply: 100 → 200"),
+    ("", "BREAKS"),
     ("]", "Supply: 100 → 210"),
     ("+100", "Supply: 100 → 200"),
     ("\rs", "Saved the report"),
