@@ -185,8 +185,12 @@ pub spec fn Door.has_sound_limits(self) -> Bool {
   }
 }
 
+pub spec fn Worksheet.has_sound_limits(self) -> Bool {
+  every door in @doors { door.has_sound_limits() }
+}
+
 pub spec fn Worksheet.is_valid(self) -> Bool {
-  @has_good_names() and @has_sound_references() and every door in @doors { door.has_sound_limits() }
+  @has_good_names() and @has_sound_references() and @has_sound_limits()
 }
 
 fn check_names(kind: Kind, names: [Text]) {
@@ -214,15 +218,17 @@ fn Worksheet.check_sides(self, door: Door) {
   if door.to is :room(name) { @check_room_exists(name) }
 }
 
-fn Door.check_limits(self) {
+fn Worksheet.check_limits(self) {
   claim succeeds == @has_sound_limits()
 
-  if not @is_required and (@least_pa is not none or @greatest_pa is not none) {
-    fail Problem.limit_on_either_way(@name)
-  }
+  for door in @doors {
+    if not door.is_required and (door.least_pa is not none or door.greatest_pa is not none) {
+      fail Problem.limit_on_either_way(door.name)
+    }
 
-  if @least_pa is some(least) and @greatest_pa is some(greatest) and least > greatest {
-    fail Problem.least_above_greatest(@name)
+    if door.least_pa is some(least) and door.greatest_pa is some(greatest) and least > greatest {
+      fail Problem.least_above_greatest(door.name)
+    }
   }
 }
 
@@ -232,6 +238,14 @@ fn Worksheet.check_hoods_of(self, case: Case) {
   for name, _ in case.hoods {
     if not @hoods.any(hood => hood.name == name) { fail Problem.no_such(:hood, name) }
   }
+}
+
+fn Worksheet.check_references(self) {
+  claim succeeds == @has_sound_references()
+
+  for hood in @hoods { @check_room_exists(hood.room) }
+  for door in @doors { @check_sides(door) }
+  for case in @cases { @check_hoods_of(case) }
 }
 
 // Fails unless every name is usable and unique, every reference leads somewhere, and every door's
@@ -247,10 +261,8 @@ pub fn Worksheet.check(self) {
     fail Problem.room_named_outside
   }
 
-  for hood in @hoods { @check_room_exists(hood.room) }
-  for door in @doors { @check_sides(door) }
-  for door in @doors { door.check_limits() }
-  for case in @cases { @check_hoods_of(case) }
+  @check_references()
+  @check_limits()
 }
 
 pub fn Worksheet.from_json(contents: [u8]) -> Worksheet {
