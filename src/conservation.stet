@@ -83,12 +83,12 @@ proof fn sides_cancel(sheet: Worksheet, pressures: Pressures, door: Door) {
   )
 }
 
-spec fn share(room: Room, place: Place, air: Int) -> Int {
+pub spec fn share(room: Room, place: Place, air: Int) -> Int {
   if room.place() == place { air } else { 0 }
 }
 
 // Air that's meant for a place in the worksheet goes to just one room, or to none if it's outside.
-proof fn one_room_is_it(sheet: Worksheet, place: Place, air: Int) {
+pub proof fn one_room_is_it(sheet: Worksheet, place: Place, air: Int) {
   require sheet.has_good_names() and sheet.has_place(place)
   claim sheet.rooms.sum(room => share(room, place, air)) == if place is :outside { 0 } else { air }
 }

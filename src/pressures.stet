@@ -16,6 +16,11 @@ pub spec fn Pressures.knows_flow(self, door: Door) -> Bool { @knows(door.from) a
 
 pub spec fn Pressures.scale(self) -> Int { @denominator.value() }
 
+// In Pa times the denominator. An unknown pressure counts as 0.
+pub spec fn Pressures.scaled_pressure(self, place: Place) -> Int {
+  @numerators.get(place)?.value() else 0
+}
+
 pub fn Pressures.at(self, place: Place) -> Fraction? {
   claim (result is not none) == @knows(place)
   claim if result is some(pressure) {

@@ -1,18 +1,13 @@
 // What would happen if one room had another supply.
 import ./assessment { Assessment }
 import ./working_supplies { WorkingSupplies }
-import ./worksheet { Amount, Room, Worksheet }
+import ./worksheet { Amount, Worksheet }
 
 // `works` is found once, since it doesn't depend on the supply that's tried.
 pub data Preview { room: Size, trial: Frozen<Assessment>, works: WorkingSupplies }
 
 pub spec fn Preview.only_changes_supply_of(self, sheet: Worksheet) -> Bool {
-  tried = @trial.sheet
-  @room < sheet.rooms.size
-    and tried.rooms.size == sheet.rooms.size
-    and identical(tried, Worksheet { ..sheet, rooms: tried.rooms })
-    and tried.rooms[@room] == Room { ..sheet.rooms[@room], supply: tried.rooms[@room].supply }
-    and every at, room in sheet.rooms { at == @room or tried.rooms[at] == room }
+  @trial.sheet.only_changes_supply_of(sheet, @room)
 }
 
 // It starts with the supply that the room has now.

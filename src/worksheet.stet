@@ -131,6 +131,14 @@ pub fn Worksheet.surplus(self, room: Room, case: Case) -> i128 {
   i128(room.supply.units) - room.exhaust.units - @hood_exhaust(room, case)
 }
 
+pub spec fn Worksheet.only_changes_supply_of(self, sheet: Worksheet, room: Size) -> Bool {
+  room < sheet.rooms.size
+    and @rooms.size == sheet.rooms.size
+    and identical(self, Worksheet { ..sheet, rooms: @rooms })
+    and @rooms[room] == Room { ..sheet.rooms[room], supply: @rooms[room].supply }
+    and every at, other in sheet.rooms { at == room or @rooms[at] == other }
+}
+
 spec fn is_usable(name: Str) -> Bool {
   not unicode.trim(name).is_empty() and every char in name.chars { not char.is_unsafe_to_print() }
 }
