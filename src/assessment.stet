@@ -1,7 +1,7 @@
 // A worksheet together with its results, so that neither can change without the other.
 import ./fraction { Fraction }
 import ./leak_paths { vented_places }
-import ./pressures { Pressures }
+import ./pressures { Pressures, share_a_scale }
 import ./spread { Spread }
 import ./verdict { Verdict, is_over, is_sound, is_under, judge, weakest_case }
 import ./worksheet { Door, Room, Worksheet }
@@ -16,6 +16,7 @@ pub type Assessment {
   claim @sheet.is_valid()
   claim @cases.size == @sheet.cases.size and @verdicts.size == @sheet.doors.size
   claim every at, case in @sheet.cases { @cases[at].balances(@sheet, case) }
+  claim share_a_scale(@cases)
   claim every case in @cases { case.covers_exactly(vented_places(@sheet.doors)) }
   claim every at, door in @sheet.doors { @verdicts[at] == judge(door, @cases) }
   claim every at, door in @sheet.doors {

@@ -187,11 +187,16 @@ pub spec fn Pressures.covers_exactly(self, places: Set<Place>) -> Bool {
   every place: Place { @numerators.has(place) == places.has(place) }
 }
 
+pub spec fn share_a_scale(cases: [Pressures]) -> Bool {
+  every case in cases { case.scale() == cases[0].scale() }
+}
+
 // Returns the pressures in each case.
 pub fn solve(sheet: Worksheet) -> List<Pressures> {
   proved require sheet.is_valid()
   claim result.size == sheet.cases.size
   claim every pressures in result { pressures.covers_exactly(vented_places(sheet.doors)) }
+  claim share_a_scale(result)
   claim every at, case in sheet.cases { result[at].balances(sheet, case) }
 
   vented = vented_places(sheet.doors)
