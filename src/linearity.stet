@@ -36,8 +36,8 @@ proof fn power_comes_from_rooms(sheet: Worksheet, door: Door, level: fn(Place) -
   )
 }
 
-// If no room gains or loses any air, none crosses a door. The doors' powers then add up to nothing,
-// and none of them is negative.
+// If no room gains or loses any air, none crosses a door. That's because the doors' powers add up
+// to the sum of each room's pressure times its loss.
 proof fn still_without_surplus(sheet: Worksheet, level: fn(Place) -> Int) {
   require sheet.is_valid() and level(:outside) == 0
   require every room in sheet.rooms {
@@ -45,17 +45,6 @@ proof fn still_without_surplus(sheet: Worksheet, level: fn(Place) -> Int) {
   }
 
   claim every door in sheet.doors { door.leakage == 0 or level(door.from) == level(door.to) }
-
-  prove every room in sheet.rooms {
-    sheet.doors.sum(door => level(room.place()) * loss(door, room.place(), level)) == 0
-  } by {
-    sum_scaled(
-      sheet.doors,
-      level(room.place()),
-      door => loss(door, room.place(), level),
-      door => level(room.place()) * loss(door, room.place(), level),
-    )
-  }
 
   prove every door in sheet.doors {
     power(door, level)
@@ -72,6 +61,7 @@ proof fn still_without_surplus(sheet: Worksheet, level: fn(Place) -> Int) {
     door => power(door, level),
   )
 
+  // No power is negative, so a total of zero leaves each of them zero.
   prove sheet.doors.sum(door => power(door, level)) == 0
   prove every door in sheet.doors { power(door, level) == 0 }
 }
@@ -208,6 +198,7 @@ pub proof fn prediction_is_exact(
         == predicted(door, before, response, change) * after.scale()
   }
 
+  // The new pressures, less the old ones and `change` responses, over one denominator.
   blend = Blend {
     a: after,
     b: before,
@@ -225,15 +216,9 @@ pub proof fn prediction_is_exact(
   prove every at, each in sheet.rooms {
     if vented.has(each.place()) { blend.total_loss(sheet.doors, each.place()) == 0 }
   } by {
-    prove tried.rooms[at].place() == each.place()
     prove if vented.has(each.place()) {
       after.scaled_total_loss(sheet.doors, each.place())
         == tried.net_supply(tried.rooms[at], case) * after.scale()
-    }
-
-    prove if vented.has(each.place()) {
-      before.scaled_total_loss(sheet.doors, each.place())
-        == sheet.net_supply(each, case) * before.scale()
     }
   }
 

@@ -81,10 +81,7 @@ pub proof fn extremes_decide(
       == case.scaled_difference(door) * response.scale() + shift
   }
 
-  prove every case in cases { case.scale() * response.scale() == scale }
   prove every case in cases { low <= predicted(door, case, response, change) <= high }
-  prove any case in cases { predicted(door, case, response, change) == low }
-  prove any case in cases { predicted(door, case, response, change) == high }
 }
 
 // Equal fractions are on the same side of any limit.
@@ -92,8 +89,6 @@ proof fn same_side_of_limit(a: Int, a_scale: Int, b: Int, b_scale: Int, limit: I
   require a_scale > 0 and b_scale > 0 and a * b_scale == b * a_scale
   claim (1000 * a < limit * a_scale) == (1000 * b < limit * b_scale)
   claim (1000 * a > limit * a_scale) == (1000 * b > limit * b_scale)
-
-  prove (1000 * a - limit * a_scale) * b_scale == (1000 * b - limit * b_scale) * a_scale
 }
 
 proof fn sound_as_predicted(
@@ -110,7 +105,6 @@ proof fn sound_as_predicted(
 
   claim is_sound(door, after) == looks_sound(door, before, response, change)
 
-  prove (after.scaled_flow(door) > 0) == (door.leakage > 0 and after.scaled_difference(door) > 0)
   if door.leakage == 0 { return }
   same_side_of_limit(after.scaled_difference(door), after.scale(), difference, scale, 0)
   if door.least_pa is some(least) {
@@ -162,9 +156,5 @@ pub proof fn works_as_predicted(
       response,
     )
     sound_as_predicted(door, now.cases[at], then.cases[at], response, change)
-  }
-
-  prove every door in now.sheet.doors {
-    then.is_always_sound(door) == looks_always_sound(door, now.cases, response, change)
   }
 }

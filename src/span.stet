@@ -41,8 +41,6 @@ pub fn Span.where_not_negative(self, start: Integer, slope: Integer) -> Span? {
     if holds(self, supply) and keeps_smallest == keeps_largest {
       (start.value() + slope.value() * supply.units >= 0) == keeps_smallest
     }
-  } by {
-    cases slope.value() > 0
   }
 
   prove if keeps_smallest != keeps_largest { (slope.value() > 0) == keeps_largest }

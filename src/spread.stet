@@ -28,14 +28,6 @@ pub fn Spread.across(door: Door, cases: [Pressures]) -> Spread? {
   for at, case in cases {
     invariant spread.lowest.denominator.value() == cases[0].scale()
     invariant spread.highest.denominator.value() == cases[0].scale()
-    invariant any each in cases {
-      each.scaled_difference(door) == spread.lowest.numerator.value()
-    }
-
-    invariant any each in cases {
-      each.scaled_difference(door) == spread.highest.numerator.value()
-    }
-
     invariant every earlier in 0..at {
       spread.lowest.numerator.value()
         <= cases[earlier].scaled_difference(door)
