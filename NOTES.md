@@ -24,8 +24,8 @@ None.
 - Flows are in L/s, pressures in Pa and leakage in L/s per Pa.
 - The program serves a few hundred rooms, on a screen of 80 by 24 or more.
 - Any flow the required way passes, however faint, unless the door's limits rule it out.
-- A door's limits are 0 or more, with up to three decimals, and blank means none. Least above greatest
-  is refused, and so is any limit, even 0, on an "either way" door. A file with such limits is invalid.
+- A door's limits are 0 or more, with up to three decimals. Least above greatest is refused, and so is
+  any limit, even 0, on an "either way" door. A file with such limits is invalid.
 - In a door's form, Enter doesn't stop at a blank limit. Tab reaches it.
 - A case has one result for a door. One that's REVERSED or NO FLOW isn't also too low or too high, so
   the findings name it once.
@@ -40,6 +40,8 @@ None.
 - A door's form and the case in the top row shorten names as the lists do. Titles are cut at the end.
 - A number is never cut to make room for a name. If a very long one leaves too little for the name's
   start and its last four characters, they wrap in whatever columns are left, if any.
+- In a list, a door's lowest and highest difference go one above the other if either reads 1000 Pa or
+  more, so that names keep their room.
 - If several cases tie for a door's least flow, the first is named as its weakest.
 - A new worksheet has the cases "All closed" and "All open".
 - A case has a default for its hoods, which covers new hoods and any that weren't switched in it.
@@ -48,7 +50,7 @@ None.
   starts from that. A step past the largest supply, 9,223,372,036,854,775.807, is refused too.
 - A paste straight after a step begins a new entry, and scrolling the doors in between makes no
   difference. After any other key, such as Backspace or Left, typing edits the stepped number.
-- `m` counts as a step. With no range it does nothing at all, and isn't typed into the field.
+- With no range, `m` does nothing at all, and isn't typed into the field.
 - If no door has to pass for a room that has a path to outside, "0 L/s or more" works.
 - The preview's "No supply works" line has whole names, and wraps if it has to.
 - A failed save is shown and tried again. If it still fails at the end, the worksheet is printed as

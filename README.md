@@ -2,8 +2,8 @@
 
 A full-screen terminal form for ventilation engineers. Enter each room's supply and exhaust, its
 hoods and its doors. It solves the room pressures in every operating case, flags the doors where the
-air goes the wrong way, previews a change to one supply, and saves a
-[balancing report](examples/wing-report.txt).
+air goes the wrong way or the pressure is outside their limits, finds the supplies that work for a
+room, previews a change to one, and saves a [balancing report](examples/wing-report.txt).
 
 ```text
  1 Rooms   2 Cases   3 Doors   4 Report                         Case: All closed
@@ -48,19 +48,35 @@ else alone, including what can't be read or isn't an ordinary file, and says why
 | Tab, Up, Down | Move between lists, and within one |
 | `r`, `h`, `d` | Add a room, or a hood or door to the selected room (Rooms page) |
 | `p` | Preview another supply for the selected room (Rooms page) |
+| `m` | Preview the middle of the supplies that work (in the preview) |
 | `a`, Space | Add a case, and open or close the selected hood in it (Cases page) |
 | Enter, `x`, `u` | Edit the selected row, remove it, and undo |
 | `c` | Show the next case's pressures and flows |
 | `s`, `q` | Save the report, and quit |
 
 In a door's form, pick each side with Left and Right, or by typing its name. Backspace takes back a
-letter, and Ctrl-U starts the name again.
+letter, and Ctrl-U starts the name again. "Least Pa" and "Greatest Pa" are the door's limits, and are
+saved as `least_pa` and `greatest_pa`. Leave one blank for no limit.
 
 In the preview, `250` is a new supply, and `-5` or `+20` is a change to the supply that the worksheet
 has now. A sign alone changes nothing. A change has up to three decimals, and is refused if it would
 take the supply below 0 or above the largest allowed. `]` and `[` step the previewed supply up and
 down by 10, and `>` and `<` by 1, stopping at 0. A digit, point or sign straight after a step begins a
 new entry. Enter applies the supply on the "Supply" line, or nothing while the entry is refused.
+
+A supply *works* for a room if, with only that changed, each of the room's required doors passes, and
+every other door that passes now still does. Only supplies that can be entered count. Whatever you've
+typed, the preview has one of these lines:
+
+| Line | Meaning |
+|-|-|
+| Works: 150 to 220 L/s | These are the smallest and the largest that work |
+| Works: 50.833 L/s or more | The largest allowed supply works too |
+| No supply works: D-101 | This is the first listed door that has to pass, and can't at any supply |
+| No supply works: C needs more than A allows | Each door can pass, but not all at once. C's smallest passing supply is the highest, and A's largest is the lowest. Ties go to the first listed |
+| Works: unknown | There are no cases, or the room has no path to outside |
+
+`m` steps to the middle of the range, rounded down, or to the smallest supply for "or more".
 
 ## The model
 
@@ -69,18 +85,26 @@ is at 0 Pa. Each room's supply, less its exhaust and its hoods, leaves by its do
 wall as a door too. The arithmetic is exact, and results are only rounded to be shown, so `+0.00` is
 a faint flow and `0.00` is none.
 
+A door's *difference* is its From side's pressure less its To side's, and is "unknown" if either is.
+The Doors page and the report give its limits, its difference in each case, and the lowest and highest
+of those. The Cases page gives it in one case, and the preview the lowest and highest at its supply.
+The exact difference is what's judged, so one that reads `+2.50` can be under a least of 2.5.
+
 | Result | Meaning |
 |-|-|
-| pass | Air moves the required way in every case. One such case is marked "ok" |
+| pass | In every case, air moves the required way and the difference is within the door's limits or equals one. One such case is marked "ok" |
 | REVERSED | It moves the wrong way in at least one case |
 | NO FLOW | It's never reversed, but it's still in at least one case |
+| TOO LOW | Air always moves the required way, but the difference is under the least in at least one case |
+| TOO HIGH | Air always moves the required way and it's never too low, but it's over the greatest in at least one case |
 | UNSOLVED | A side of the door has no leakage path to outside |
 | UNTESTED | There are no cases |
 | free, swings | The door has no required way. It "swings" if the direction depends on the case |
 
 The screen waits for a solve at each change, and at each digit of a preview. With 20 cases, that
 takes about 0.2 s for 300 rooms and 2 s for 1,000. If every room also leaks to the one above it, it
-takes about 1 s and 50 s.
+takes about 1 s and 50 s. Opening the preview solves just one case, in under 0.1 s and about 0.4 s
+for those buildings of 300 rooms.
 
 The screen is laid out for 80 by 24 or more. On a much smaller one, some lists have no room for rows.
 A name that's too long for a list keeps its start and at least its last four characters, as in
@@ -93,7 +117,8 @@ to how it was before that key.
 
 Proved, of the results:
 - A worksheet is accepted exactly when its names are usable and unique, each door has two different
-  sides, and every room or hood that it refers to exists. No other is solved or shown.
+  sides, every room or hood that it refers to exists, only required doors have limits, and no least is
+  above its greatest. No other is solved or shown.
 - A room's surplus is its supply, less its exhaust and its own hoods, each open or closed as the case
   says.
 - A room gets a pressure exactly when leaky doors join it to outside, and the rest are listed.
@@ -101,13 +126,19 @@ Proved, of the results:
 - Each hood and door counts once. So if the rooms balance and all have a path to outside, outside
   gains just what the supplies leave over after the exhausts and hoods.
 - Given the solved pressures, a door passes exactly when it has a required way, there's a case, and
-  air moves that way in every case. Each other result means just what the table above says.
+  in every case air moves that way and the exact difference is within the door's limits. A door with
+  no limits passes on the air's way alone. Each other result means just what the table above says.
+- A door's lowest and highest difference are those of two of its cases, and no case is outside them.
 - The worksheet fails exactly when a required door doesn't pass or a room has no path to outside.
   Otherwise it passes if it has a required door, and is incomplete if it hasn't.
 - A door's weakest case is the first with the least flow the required way. That flow is positive
   exactly when air goes that way in every case.
 - The preview finds that a door breaks exactly when it passes now and then wouldn't, and that it mends
   in just the opposite case.
+- The preview's range holds exactly the supplies that work, if the worksheet is solved again with
+  each. It has no range only if none works, or if it's unknown, which is just when the table above
+  says. The range is that of the current worksheet, whatever is typed. The middle is in the range, and
+  is rounded down. The line's text, which doors it names and the `m` key are only tested.
 
 Proved, of changes and saving:
 - Trying or discarding a supply leaves the worksheet alone, and applying it changes only that supply.
@@ -139,8 +170,9 @@ tested.
 
 Tested on generated buildings of up to 5 rooms, 6 hoods, 10 doors and 4 cases, against an exact model
 that shares no code with the program (src/model.tests): the pressures and flows, their rounding, every
-figure and finding in the report, and the results on each page and in the preview's table. Renaming,
-removing and undoing are tested on those buildings too.
+figure and finding in the report, the results on each page and in the preview's table, and the line
+on the supplies that work (src/supply_model.tests). Both use Stet's big integers for that line.
+Renaming, removing and undoing are tested on those buildings too.
 
 Only tested otherwise: reading forms and files, which key does what, the layout and its shortened
 names, and what's in the file after a crash, a full disk or two copies at once. A script runs
