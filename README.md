@@ -128,7 +128,7 @@ Proved, of the results:
 - Given the solved pressures, a door passes exactly when it has a required way, there's a case, and
   in every case air moves that way and the exact difference is within the door's limits. A door with
   no limits passes on the air's way alone. Each other result means just what the table above says.
-- A door's lowest and highest difference are those of two of its cases, and no case is outside them.
+- A door's lowest and highest difference are each that of some case, and no case is outside them.
 - The worksheet fails exactly when a required door doesn't pass or a room has no path to outside.
   Otherwise it passes if it has a required door, and is incomplete if it hasn't.
 - A door's weakest case is the first with the least flow the required way. That flow is positive

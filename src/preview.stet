@@ -13,6 +13,8 @@ pub spec fn Preview.only_changes_supply_of(self, sheet: Worksheet) -> Bool {
 // It starts with the supply that the room has now.
 pub fn Preview.new(now: Frozen<Assessment>, room: Size) -> Preview {
   require room < now.sheet.rooms.size
+  claim result.room == room and result.only_changes_supply_of(now.sheet)
+  claim result.supply() == now.sheet.rooms[room].supply
 
   Preview { room, trial: now, works: WorkingSupplies.find(now.value, room) }
 }
