@@ -1,7 +1,9 @@
 # Notes
 
 ## Open questions
-None.
+- What should a reference with no path to outside show? The ticket has the reference read 0.00, but
+  rule 4 gives such a room no pressure, and every other room one. So for now it stays the reference
+  and reads "unknown", and until it has a path, pressures are against outside and the page says why.
 
 ## Rules that must always hold
 1. A door passes only if air moves the required way in every listed case. Still air, an unknown flow
@@ -19,6 +21,8 @@ None.
 11. Every supply in the range that the preview shows works, and no other does. "No supply works" is
     said only when none does.
 12. A door without limits is judged by the way that its air goes, and by nothing else.
+13. A pressure on the Rooms page is always against the place that the page names.
+14. Choosing a reference changes no door's result, no entry and no report.
 
 ## Other rules
 - Flows are in L/s, pressures in Pa and leakage in L/s per Pa.
@@ -46,6 +50,8 @@ None.
 - A new worksheet has the cases "All closed" and "All open".
 - A case has a default for its hoods, which covers new hoods and any that weren't switched in it.
 - Removing a room removes its hoods and doors. Undo goes back to the start of the session.
+- If the selected room has no pressure, its panel still names the reference that the list is against.
+- The reference's name is shortened as in the lists. Beside it in the preview, so is the case's.
 - While the preview's entry is refused, it goes on showing the last supply that wasn't, and a step
   starts from that. A step past the largest supply, 9,223,372,036,854,775.807, is refused too.
 - A paste straight after a step begins a new entry, and scrolling the doors in between makes no
