@@ -185,6 +185,12 @@ pub fn Model.pressure_text(self, side: Int, case: Int) -> Text {
   rounded_text(if @is_vented[side] { @numerators[case][side] } else { none }, @determinant)
 }
 
+// One side's pressure less another's, which is rounded only after the subtraction.
+pub fn Model.reading_text(self, side: Int, baseline: Int, case: Int) -> Text {
+  if not (@is_vented[side] and @is_vented[baseline]) { return "unknown" }
+  rounded_text(@numerators[case][side] - @numerators[case][baseline], @determinant)
+}
+
 pub fn Model.flow_text(self, flow: i128?) -> Text { rounded_text(flow, @determinant * 1000) }
 
 pub fn Model.difference_text(self, door: Int, case: Int) -> Text {

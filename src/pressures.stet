@@ -31,6 +31,19 @@ pub fn Pressures.at(self, place: Place) -> Fraction? {
   Fraction { numerator: try @numerators.get(place), denominator: @denominator }
 }
 
+// What a gauge between the two places would read, in Pa.
+pub fn Pressures.against(self, place: Place, baseline: Place) -> Fraction? {
+  claim (result is not none) == (@knows(place) and @knows(baseline))
+  claim if result is some(reading) {
+    reading.numerator.value() == @scaled_pressure(place) - @scaled_pressure(baseline)
+      and reading.denominator.value() == @scale()
+  }
+
+  here = try @numerators.get(place)
+  there = try @numerators.get(baseline)
+  Fraction { numerator: here.sub(there), denominator: @denominator }
+}
+
 // The pressure on the door's `from` side less that on its `to` side, in Pa times the denominator.
 // An unknown difference counts as 0.
 pub spec fn Pressures.scaled_difference(self, door: Door) -> Int {
@@ -47,9 +60,7 @@ pub fn Pressures.difference(self, door: Door) -> Fraction? {
       and difference.denominator.value() == @scale()
   }
 
-  from = try @numerators.get(door.from)
-  to = try @numerators.get(door.to)
-  Fraction { numerator: from.sub(to), denominator: @denominator }
+  @against(door.from, door.to)
 }
 
 // The model's flow through a door, in thousandths of a L/s times the denominator. An unknown flow

@@ -1,6 +1,7 @@
 import ./model { Model }
 import ./plans { Plan, side_place }
 import ./samples { building, wing }
+import ./wording
 import ./worksheet { Hood, Thousandths }
 
 fn shown(value: Fraction?) -> Text { value?.signed_text() else "none" }
@@ -141,6 +142,18 @@ test "every pressure and flow is exactly the model's, with any hoods, decimals a
 
     for at, door in sheet.doors {
       expect is_exactly(pressures.flow(door), expected.flow(at, case), expected.determinant * 1000)
+    }
+  }
+}
+
+test "any place against any other reads as in the model" (plan: Plan) {
+  expected = Model.new(plan)
+  for case, pressures in solve(plan.sheet()) {
+    for side in 0..=plan.room_count {
+      for baseline in 0..=plan.room_count {
+        reading = pressures.against(side_place(side), side_place(baseline))
+        expect wording.solved(reading) == expected.reading_text(side, baseline, case)
+      }
     }
   }
 }
