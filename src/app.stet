@@ -2,13 +2,14 @@
 import ./assessment { Assessment }
 import ./edits { Entry, Target }
 import ./form { BadAmount, Form }
+import ./fraction { Fraction }
 import ./pressures { Pressures }
 import ./preview { Preview }
 import ./report
 import ./supply_field { SupplyField }
 import ./wording
 import ./working_supplies { WorkingSupplies }
-import ./worksheet { Amount, Door, Problem, Worksheet }
+import ./worksheet { Amount, Door, Place, Problem, Room, Worksheet }
 
 // The page that's showing, and the selected row of each list.
 pub data Cursor {
@@ -31,6 +32,9 @@ pub type App {
   // The report is only written once it's looked at.
   cached_report: Frozen<List<Text>>? = none,
   pub readonly preview: Preview? = none,
+  // The position of the room that the screen is zeroed on. It's only a way of looking, so it's in
+  // neither the worksheet nor the history.
+  reference: Size? = none,
   pub supply_field: SupplyField = SupplyField {},
   pub cursor: Cursor = Cursor {},
   pub form: Form? = none,
@@ -42,6 +46,7 @@ pub type App {
   claim if @preview is some(shown) {
     shown.works == WorkingSupplies.find(@found.value, shown.room)
   }
+  claim if @reference is some(room) { room < @found.sheet.rooms.size }
   claim if @cached_report is some(lines) { lines.value == lines_of_report(@found.value) }
   claim every method {
     @revision > old @revision
@@ -82,6 +87,26 @@ pub fn App.new(take sheet: Worksheet) -> App {
 // The pressures in the selected case, or none if there are no cases.
 pub fn App.pressures(self) -> read Pressures? { @found.cases.get(@cursor.case) }
 
+pub fn App.reference_room(self) -> read Room? { @found.sheet.rooms[try @reference] }
+
+// The place that the screen's pressures are against. A reference with no path to outside has no
+// pressure to subtract, so outside stands in until it has one.
+pub fn App.baseline(self) -> Place {
+  room = @reference_room() else return :outside
+  if @found.sealed_rooms.has(room) { :outside } else { room.place() }
+}
+
+// The room's pressure against the baseline, in the selected case.
+pub fn App.reading(self, room: Room) -> Fraction? {
+  @pressures()?.against(room.place(), @baseline())
+}
+
+pub fn App.toggle_reference(edit self, room: Size) {
+  require room < @found.sheet.rooms.size
+
+  @reference = if @reference == room { none } else { room }
+}
+
 pub fn App.report_lines(edit self) -> Frozen<List<Text>> {
   claim result.value == lines_of_report(@found.value)
 
@@ -96,6 +121,10 @@ pub fn App.next_case(edit self) {
 
 // Every change to the worksheet comes through here.
 fn App.adopt(edit self, take next: Frozen<Assessment>) {
+  if @reference is some(room) {
+    @reference = edits.follow_room(@found.sheet.rooms, next.sheet.rooms, room)
+  }
+
   @found = next
   @revision += 1
   @cached_report = none

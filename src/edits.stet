@@ -135,6 +135,13 @@ fn remove_hood(edit sheet: Worksheet, at: Size) {
   for edit case in sheet.cases { case.hoods.swap_remove(hood.name) }
 }
 
+// Where the room at this position is after one change or its undoing, or none if it's gone. This
+// relies on no change reordering the rooms, or renaming one while it adds or removes another.
+pub fn follow_room(before: [Room], after: [Room], at: Size) -> Size? {
+  if after.size == before.size { return at }
+  after.find_where(room => room.name == before[at].name)
+}
+
 // Opens the hood in this case if it's closed, and closes it if it's open.
 pub fn toggle_hood(edit case: Case, hood: Hood) {
   claim case.sash(hood) != (old case).sash(hood)

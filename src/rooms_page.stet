@@ -1,6 +1,7 @@
 // The room-by-room form: a list of rooms, and the selected one's air, hoods and doors.
 import extra/term_ui as ui
 import ./app { App }
+import ./caption
 import ./edits { Target }
 import ./widgets { Row, name_column, number_column, positions_where, row_table, verdict_style }
 import ./wording { amount, solved, thousandths, twin_warning }
@@ -38,6 +39,7 @@ fn page_keys(edit app: App) {
 
   room = app.found.sheet.rooms.get(app.cursor.room) else return
   if ui.is_pressed(:char('p')) { app.start_preview(app.cursor.room) }
+  if ui.is_pressed(:char('z')) { app.toggle_reference(app.cursor.room) }
   if ui.is_pressed(:char('h')) {
     app.start_adding(:hood(Hood { name: "", room: room.name, open_flow: 0, closed_flow: 0 }))
   }
@@ -69,7 +71,7 @@ fn room_list(edit app: App) {
 
 fn room_row(app: App, at: Size) -> Row {
   room = app.found.sheet.rooms[at]
-  pressure = solved(app.pressures()?.at(room.place()))
+  pressure = solved(app.reading(room))
   if not app.found.needs_attention(room) {
     return Row { names: [:marked(" ", room.name)], figures: [pressure] }
   }
@@ -90,14 +92,32 @@ fn air_panel(app: App, room: Room) {
 
     if app.found.sealed_rooms.has(room) {
       ui.text("No leakage path to outside, so no pressure.", style: widgets.bad)
-    } else if app.pressures()?.at(room.place()) is some(pressure) {
-      ui.text("Pressure {pressure.signed_text()} Pa against outside")
     }
 
+    pressure_lines(app, room)
     if twin_doors(sheet.doors, room.place()) is some((first, second)) {
       ui.text(twin_warning(first, second), style: widgets.doubtful)
     }
   })
+}
+
+// The list relies on these to name its baseline, even if this room has no pressure.
+fn pressure_lines(app: App, room: Room) {
+  baseline = app.baseline()
+  if app.reading(room) is some(pressure) {
+    name: Text = if baseline is :outside { "outside" } else { baseline.title() }
+    widgets.caption_text(:marked("Pressure {pressure.signed_text()} Pa against", name))
+  } else if baseline is :room(name) {
+    widgets.caption_text(:marked("The list's pressures are against", name))
+  }
+
+  if baseline is :outside and app.reference_room() is some(sealed) {
+    name = caption.shorten(sealed.name, 24)  // This keeps it to two rows at 80 columns.
+    ui.text(
+      "The reference, {name}, has no path to outside, so pressures are against outside.",
+      style: widgets.doubtful,
+    )
+  }
 }
 
 // Names two of this place's doors that lead to the same side, in case one was entered twice.

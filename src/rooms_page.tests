@@ -2,7 +2,8 @@ import ./model { Model, hood_total, surplus, thousandths_text }
 import ./plans { Plan, Steps, side_name }
 import ./report
 import ./samples { building, wing }
-import ./screen { Screen, down }
+import ./screen { Screen, clear, down, home }
+import ./worksheet { Worksheet }
 
 test "a door shows on both of its sides, as one's loss and the other's gain" {
   var screen = Screen.new(wing())
@@ -89,4 +90,96 @@ test "rooms whose long names differ at the end can be told apart" {
 
   saved = report.text(screen.app.found.value)
   expect saved.contains(first) and saved.contains(second)
+}
+
+// Whether the example's Corridor, Chemistry and Biology are listed with these pressures.
+fn lists(shown: Str, corridor: Str, chemistry: Str, biology: Str) -> Bool {
+  shown.contains(" Corridor {corridor} │")
+    and shown.contains(" Chemistry {chemistry} │")
+    and shown.contains(" Biology {biology} │")
+    and shown.contains(" Store unknown │")
+}
+
+test "z zeroes the page on the selected room, in each case" {
+  var screen = Screen.new(wing())
+  expect lists(screen.press("z"), "0.00", "+1.50", "-4.80")
+  expect screen.rows_after(down).has("Pressure +1.50 Pa against Corridor")
+  expect lists(screen.press("c"), "0.00", "-12.50", "-13.60")
+}
+
+test "z on another room moves the reference, and z on the reference goes back to outside" {
+  var screen = Screen.new(wing())
+  expect lists(screen.press("z{down}{down}{each("", "\t", "\t\t")}z"), "+4.80", "+6.30", "0.00")
+  shown = screen.press("z")
+  expect lists(shown, "+7.40", "+8.90", "+2.60")
+  expect shown.contains("Pressure +2.60 Pa against outside")
+}
+
+test "it's the exact difference that's rounded" {
+  var screen = Screen.new(
+    building([("A", 1.004, 0), ("B", 2.006, 0)], [("A", "Outside", 1), ("B", "Outside", 1)])
+  )
+
+  before = screen.rows_after("")
+  expect before.has("A +1.00") and before.has("B +2.01")
+  expect screen.rows_after("z").has("B +1.00")
+}
+
+test "the reference stays with its room through renaming, another's removal and undo" {
+  var screen = Screen.new(wing())
+  screen.press("{down}{down}z\r{clear}Cell lab\r{home}{down}x")
+  expect screen.rows_after(home).has("Pressure +4.80 Pa against Cell lab")
+  expect screen.rows_after("uu{down}").has("Pressure +6.30 Pa against Biology")
+}
+
+test "a room that's removed is no longer the reference, even once it's back" {
+  var screen = Screen.new(wing())
+  expect screen.rows_after("{down}{down}zx{home}").has("Pressure +8.60 Pa against outside")
+  rows = screen.rows_after("u")
+  expect rows.has("Biology +2.60") and rows.has("Pressure +7.40 Pa against outside")
+}
+
+test "the reference is named even if the selected room has no pressure" {
+  (sheet, keys) = each((wing(), down.repeat(3)), (Worksheet { ..wing(), cases: [] }, ""))
+  var screen = Screen.new(sheet)
+  expect screen.rows_after("z{keys}").has("The list's pressures are against Corridor")
+}
+
+test "a reference with no path gets no pressure, and outside stands in until it has one" {
+  var screen = Screen.new(wing())
+  shown = screen.press("{down.repeat(3)}z")
+  expect lists(shown, "+7.40", "+8.90", "+2.60")
+  expect shown.contains("The reference, Store, has no path") and shown.contains("against outside")
+
+  joined = screen.press("dD-103\r\r\r\r10\r{home}")
+  expect joined.contains("Pressure +1.00 Pa against Store") and not joined.contains("has no path")
+  expect screen.rows_after("u").has("Pressure +7.40 Pa against outside")
+}
+
+test "a reference that loses its path is used again when that's undone" {
+  var screen = Screen.new(wing())
+  rows = screen.rows_after("{down}{down}z{home}3{down}{down}x1")
+  expect rows.has("! Biology unknown") and rows.has("Pressure +8.60 Pa against outside")
+  expect screen.rows_after("u").has("Pressure +4.80 Pa against Biology")
+}
+
+test "z does nothing with no rooms, or on another page" {
+  (sheet, page) = each((Worksheet.new(), "1"), (wing(), "2"), (wing(), "3"), (wing(), "4"))
+  var screen = Screen.new(sheet)
+  before = screen.press(page)
+  expect screen.press("z") == before and screen.app.reference_room() is none
+}
+
+test "in a form or the preview, z is typed" {
+  (keys, row) = each(("rz", "Name z"), ("pz", "New supply (L/s): z"))
+  var screen = Screen.new(wing())
+  expect screen.rows_after(keys).has(row) and screen.app.reference_room() is none
+}
+
+test "z is among the hints, which all fit" {
+  var screen = Screen.new(wing())
+  expect screen.press("").lines().last_items(2) == [
+    "r add room h add hood d add door p preview supply Enter edit x remove",
+    "z zero on room Tab next list c next case u undo s save report q quit",
+  ]
 }

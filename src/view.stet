@@ -58,7 +58,10 @@ pub fn show(edit app: App) {
   if app.save_error is some(reason) { ui.text("Not saved: {reason}", style: widgets.bad) }
   if not app.notice.is_empty() { ui.text(app.notice, style: widgets.doubtful) }
   widgets.key_hints(page.hints)
-  widgets.key_hints("Tab next list, c next case, u undo, s save report, q quit")
+
+  // At 80 columns, the Rooms page's own line is full.
+  overflow = if page is :rooms { "z zero on room, " } else { "" }
+  widgets.key_hints("{overflow}Tab next list, c next case, u undo, s save report, q quit")
   form_dialog.show(edit app)
   preview_dialog.show(edit app)
 }
