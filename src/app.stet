@@ -101,6 +101,12 @@ pub fn App.reading(self, room: Room) -> Fraction? {
   @pressures()?.against(room.place(), @baseline())
 }
 
+// The same at the previewed supply, which moves the baseline's pressure too.
+pub fn App.previewed_reading(self, room: Room) -> Fraction? {
+  shown = try @preview
+  shown.trial.cases.get(@cursor.case)?.against(room.place(), @baseline())
+}
+
 pub fn App.toggle_reference(edit self, room: Size) {
   require room < @found.sheet.rooms.size
 

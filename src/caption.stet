@@ -16,12 +16,16 @@ pub fn Caption.fit(self, width: Int) -> Text {
     :name(name) => shorten(name, width)
     :marked(mark, name) => "{mark} {shorten(name, width - display_width(mark) - 1)}"
     :sides(from, arrow, to) => {
-      // Each side has half of the room, and whatever the other doesn't need.
-      room = width - display_width(arrow) - 2
-      first = shorten(from, max(room / 2, room - display_width(to)))
-      "{first} {arrow} {shorten(to, room - display_width(first))}"
+      (first, second) = shorten_both(from, to, width - display_width(arrow) - 2)
+      "{first} {arrow} {second}"
     }
   }
+}
+
+// Each name has half of the width, and whatever the other doesn't need.
+pub fn shorten_both(first: Str, second: Str, width: Int) -> (Text, Text) {
+  shown = shorten(first, max(width / 2, width - display_width(second)))
+  (shown, shorten(second, width - display_width(shown)))
 }
 
 pub fn shorten(name: Str, width: Int) -> Text {

@@ -3,12 +3,13 @@ import extra/term_ui as ui
 import extra/tui
 import ./app { App }
 import ./assessment { Assessment }
+import ./caption
 import ./form { BadAmount }
 import ./preview { Preview }
 import ./supply_field { BadChange, SupplyField }
 import ./widgets { Row, name_column, number_column, row_table }
 import ./wording { amount, solved, thousandths }
-import ./worksheet { Amount }
+import ./worksheet { Amount, Place }
 
 // Each key, and the L/s that it adds.
 const steps = [(']', 10), ('[', -10), ('>', 1), ('<', -1)]
@@ -98,13 +99,21 @@ fn overview(app: App, shown: Preview) {
   room = app.found.sheet.rooms[shown.room]
   ui.text("Supply: {amount(room.supply)} → {amount(shown.supply())} L/s")
   ui.text(shown.works.text(app.found.sheet))
-  if app.pressures()?.at(room.place()) is some(now) {
-    case = app.found.sheet.cases[app.cursor.case]
-    then = solved(shown.trial.cases[app.cursor.case].at(room.place()))
-    ui.text("Pressure in {case.name}: {now.signed_text()} → {then} Pa")
+  if app.reading(room) is some(now) {
+    change = "{now.signed_text()} → {solved(app.previewed_reading(room))} Pa"
+    pressure_line(app.found.sheet.cases[app.cursor.case].name, change, app.baseline())
   }
 
   ui.text(shown.trial.summary(), style: widgets.outcome_style(shown.trial.value))
+}
+
+fn pressure_line(case: Str, change: Str, baseline: Place) {
+  :room(reference) = baseline else return ui.text("Pressure in {case}: {change}")
+  ui.with_size(height: :fit, (width, _) => {
+    spare = width - tui.display_width("Pressure in : {change} against ")
+    (short_case, short_reference) = caption.shorten_both(case, reference, spare)
+    ui.text("Pressure in {short_case}: {change} against {short_reference}")
+  })
 }
 
 fn comparison(edit app: App, shown: Preview) {

@@ -1,7 +1,7 @@
 import ./model { Model, thousandths_text }
 import ./plans { Plan, Quantity, Steps }
 import ./samples { building, clean_room, limited_wing, suite, wing }
-import ./screen { Screen, backspace, clear, down, escape, right }
+import ./screen { Screen, backspace, clear, down, escape, home, right }
 import ./supply_model { works_text }
 import ./worksheet { Thousandths, Worksheet }
 
@@ -18,6 +18,51 @@ test "a preview shows the effect of a supply, and Esc leaves the worksheet as it
 test "the pressure that it compares is the selected case's" {
   var screen = Screen.new(wing())
   expect screen.press("{down}cp250").contains("Pressure in All open: -12.90 → -16.40 Pa")
+}
+
+test "against a reference, the new pressure is less the reference's new one" {
+  var screen = Screen.new(wing())
+  previewed = screen.rows_after("z{down}p185")
+  expect previewed.has("Pressure in All closed: +1.50 → -4.25 Pa against Corridor")
+  expect previewed.has("Works: 0 to 269.999 L/s")
+  applied = screen.rows_after("\r")
+  expect applied.has("Chemistry -4.25") and applied.has("Corridor 0.00")
+}
+
+test "the reference stays at zero, and outside isn't named" {
+  (keys, line) = each(
+    ("{down}z", "Pressure in All closed: 0.00 → 0.00 Pa against Chemistry"),
+    ("{down}zz", "Pressure in All closed: +8.90 → +0.85 Pa"),
+    ("{down.repeat(3)}z{home}{down}", "Pressure in All closed: +8.90 → +0.85 Pa"),
+  )
+
+  var screen = Screen.new(wing())
+  expect screen.rows_after("{keys}p185").has(line)
+}
+
+test "against any room, both pressures are the model's" (
+  plan: Plan,
+  picks: [Steps; 3],
+  supply: Quantity,
+) {
+  if plan.cases.is_empty() { return }
+  (reference, side) = (1 + picks[0] % plan.room_count, 1 + picks[1] % plan.room_count)
+  case = picks[2] % plan.cases.size
+  var tried = plan
+  tried.rooms[side - 1].supply = supply
+  (now, then) = (Model.new(plan), Model.new(tried))
+  baseline = if now.is_vented[reference] { reference } else { 0 }
+  figures = "{now.reading_text(side, baseline, case)} → {then.reading_text(side, baseline, case)}"
+  ending: Text = if baseline == 0 { "" } else { " against R{baseline}" }
+
+  var screen = Screen.large(plan.sheet())
+  screen.press("{down.repeat(reference - 1)}z{home}{down.repeat(side - 1)}{"c".repeat(case)}")
+  rows = screen.rows_after("p{thousandths_text(supply.units())}")
+  if now.is_vented[side] {
+    expect rows.has("Pressure in C{case}: {figures} Pa{ending}")
+  } else {
+    expect not rows.any(row => row.starts_with("Pressure"))
+  }
 }
 
 test "steps find where a door turns, Enter applies that, and u undoes it" {

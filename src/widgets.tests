@@ -1,7 +1,7 @@
 import unicode
 import ./samples { building }
 import ./screen { Screen, down, escape }
-import ./worksheet { Amount, Hood }
+import ./worksheet { Amount, Hood, Thousandths }
 
 // Plain letters, wide ones, and ones with a separate accent.
 table Script | start: Str | filler: Str | ending: Str {
@@ -87,4 +87,37 @@ test "wherever a name is listed, its start and its last four characters are show
 test "wide characters that just fill their column stay on one row" {
   var screen = Screen.new(building([("分析化学実験室一〇三", 0, 0)], []))
   expect screen.press("").contains("! 分…室一〇三 unknown")
+}
+
+// Has the lab selected, and `exhaust` thousand Pa below the hall, which is the reference.
+fn zeroed_on_hall(hall: Str, case: Str, exhaust: Amount) -> Screen {
+  var sheet =
+    building([(hall, 0, 0), ("Lab", 0, exhaust)], [(hall, "Lab", 0.001), ("Outside", hall, 1)])
+  sheet.cases[0].name = case
+  var screen = Screen.new(sheet)
+  screen.press("z{down}")
+  screen
+}
+
+test "a reference's long name is shortened to fit its line, as is the case's beside it" (
+  long: [LongName; 2],
+) {
+  names = [long[0].text("甲"), long[1].text("乙")]
+  [hall, case] = names
+  var screen = zeroed_on_hall(hall, case, 0.004)
+  for (keys, line) in [
+    ("", "Pressure -4.00 Pa against {hall}"),
+    ("p", "Pressure in {case} -4.00 → -4.00 Pa against {hall}"),
+  ] {
+    expect screen.rows_after(keys).any(row => restored(row.replace(":", ""), names) == line)
+  }
+}
+
+test "names that would fill the screen hide none of the longest numbers" {
+  name = LongName { script: each(Script.all), length: 60 }.text("甲").repeat(30)
+  var screen = zeroed_on_hall(name, name, Thousandths.units(Int.max_value()))
+  reading = "-9223372036854775807.00"
+  expect screen.press("").contains("Pressure {reading} Pa against ")
+  (_, some(preview)) = screen.press("p").cut_text("Pressure in ") else panic("there's a preview")
+  expect preview.count(" {reading} ") == 2 and preview.contains(" against ")
 }
