@@ -76,6 +76,21 @@ test "limits and a supply from the preview are there when the file is opened aga
   expect storage.open("wing.json").1 == limited_wing(2.5, 20, supply: 185)
 }
 
+const wing_report: [u8] = embed "../examples/wing-report.txt"
+
+test "a reference is in neither file, and the next run starts against outside" {
+  run_as_written()
+  Fs.files["wing.json"] = copy wing_json
+  Stdin.after(1s, "z")
+  Stdin.after(2s, "usq")
+  expect main() == 0 and Stdout.out.contains("Pressure 0.00 Pa against Corridor")
+  expect Fs.files["wing-report.txt"] == wing_report and Fs.files["wing.json"] == wing_json
+
+  first_run = Stdout.out.size
+  Stdin.after(3s, "q")
+  expect main() == 0 and Stdout.out[first_run..].contains("Pressure +7.40 Pa against outside")
+}
+
 test "the report never replaces the worksheet" {
   run_as_written()
   Env.arguments = ["wing.json", "--report", each("wing.json", "./wing.json")]

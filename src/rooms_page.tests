@@ -139,6 +139,19 @@ test "a room that's removed is no longer the reference, even once it's back" {
   expect rows.has("Biology +2.60") and rows.has("Pressure +7.40 Pa against outside")
 }
 
+test "undoing a room's addition ends it as the reference, even if its name comes back" {
+  var screen = Screen.new(wing())
+  office = "rOffice\r10\r10\rdD-104\r\r\r\r5\r"
+  expect screen.rows_after("{office}z").has("Pressure 0.00 Pa against Office")
+  expect screen.rows_after("uu{office}").has("Pressure +7.40 Pa against outside")
+}
+
+test "z isn't a step to undo" {
+  var screen = Screen.new(wing())
+  shown = screen.press("zu")
+  expect shown.contains("There's nothing to undo.") and lists(shown, "0.00", "+1.50", "-4.80")
+}
+
 test "the reference is named even if the selected room has no pressure" {
   (sheet, keys) = each((wing(), down.repeat(3)), (Worksheet { ..wing(), cases: [] }, ""))
   var screen = Screen.new(sheet)

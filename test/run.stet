@@ -119,7 +119,10 @@ fn main() {
     ("", "BREAKS"),
     ("]", "Supply: 100 → 210"),
     ("+100", "Supply: 100 → 200"),
-    ("\rs", "Saved the report"),
+    ("\rz", "Pressure 0.00 Pa against Lab 100"),
+    ("p150", "Supply: 200 → 150"),
+    ("", "0.00 → 0.00 Pa against Lab 100"),
+    ("\x15\rs", "Saved the report"),
   ])
   if not io.read_text("lab-report.txt").contains("FAIL: 299 of 300") {
     panic("the large report is wrong")
