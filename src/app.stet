@@ -3,6 +3,7 @@ import ./assessment { Assessment }
 import ./edits { Entry, Target }
 import ./form { BadAmount, Form }
 import ./fraction { Fraction }
+import ./leak_paths { vented_places }
 import ./pressures { Pressures }
 import ./preview { Preview }
 import ./report
@@ -62,6 +63,14 @@ pub type App {
         and identical(@past[@past.size - 1].value, old @found.sheet)
     }
   }
+  // A reference that's gone doesn't come back by itself, and only a removal or an undo can move
+  // one.
+  claim every method except [toggle_reference] {
+    if old @reference is none { @reference is none }
+  }
+  claim every method except [toggle_reference, remove, undo, commit, adopt] {
+    @reference == old @reference
+  }
 
 // Saving relies on this: the revision never goes back, and moves whenever the worksheet changes.
 pub spec fn App.counts_changes_since(self, before: App) -> Bool {
@@ -92,23 +101,46 @@ pub fn App.reference_room(self) -> read Room? { @found.sheet.rooms[try @referenc
 // The place that the screen's pressures are against. A reference with no path to outside has no
 // pressure to subtract, so outside stands in until it has one.
 pub fn App.baseline(self) -> Place {
+  claim if @reference is some(at)
+      and vented_places(@found.sheet.doors).has(@found.sheet.rooms[at].place()) {
+    result == @found.sheet.rooms[at].place()
+  } else {
+    result is :outside
+  }
+
   room = @reference_room() else return :outside
   if @found.sealed_rooms.has(room) { :outside } else { room.place() }
 }
 
 // The room's pressure against the baseline, in the selected case.
 pub fn App.reading(self, room: Room) -> Fraction? {
+  claim if result is some(pascals) {
+    @found.cases[@cursor.case].is_reading(pascals, room.place(), @baseline())
+  }
+
+  // No reference invents a pressure for a room, or takes one away.
+  claim (result is not none)
+    == (@cursor.case < @found.cases.size and vented_places(@found.sheet.doors).has(room.place()))
+
   @pressures()?.against(room.place(), @baseline())
 }
 
 // The same at the previewed supply, which moves the baseline's pressure too.
 pub fn App.previewed_reading(self, room: Room) -> Fraction? {
+  claim if result is some(pascals) and @preview is some(tried) {
+    tried.trial.cases[@cursor.case].is_reading(pascals, room.place(), @baseline())
+  }
+
+  claim (result is not none) == (@preview is not none and @reading(room) is not none)
+
   shown = try @preview
   shown.trial.cases.get(@cursor.case)?.against(room.place(), @baseline())
 }
 
 pub fn App.toggle_reference(edit self, room: Size) {
   require room < @found.sheet.rooms.size
+  claim if old @reference == room { @reference is none } else { @reference == room }
+  claim identical(self, App { ..old self, reference: @reference })
 
   @reference = if @reference == room { none } else { room }
 }
@@ -207,9 +239,21 @@ fn twin_of(door: Door, doors: [Door]) -> Door? {
 }
 
 pub fn App.remove(edit self, target: Target) {
+  claim if old @reference is some(was) {
+    if target.kind is :room and target.at == was {
+      @reference is none
+    } else {
+      @reference is some(at) and @found.sheet.rooms[at] == (old @found.sheet.rooms)[was]
+    }
+  }
+
   var sheet = @found.sheet
   name = edits.entry_at(sheet, target).name()
   edits.remove(edit sheet, target)
+  if target.kind is :room and @reference is some(room) {
+    proof edits.follows_a_removal(@found.sheet, sheet.rooms, target.at, room)
+  }
+
   @commit(assess_valid(sheet))
   extent = if target.kind is :room { ", with its hoods and doors" } else { "" }
   @notice = "Removed {target.kind.name} {name}{extent}. Press u to undo."

@@ -102,6 +102,8 @@ pub fn remove(edit sheet: Worksheet, target: Target) {
     :case => identical(sheet.cases, was.cases.without(target.at))
   }
 
+  claim target.kind is :room or sheet.rooms == was.rooms
+
   match target.kind {
     :room => remove_room(edit sheet, target.at)
     :hood => remove_hood(edit sheet, target.at)
@@ -140,6 +142,19 @@ fn remove_hood(edit sheet: Worksheet, at: Size) {
 pub fn follow_room(before: [Room], after: [Room], at: Size) -> Size? {
   if after.size == before.size { return at }
   after.find_where(room => room.name == before[at].name)
+}
+
+pub proof fn follows_a_removal(sheet: Worksheet, after: [Room], gone: Size, at: Size) {
+  require sheet.has_good_names(), gone < sheet.rooms.size, at < sheet.rooms.size
+  require after == sheet.rooms.without(gone)
+  claim if follow_room(sheet.rooms, after, at) returns found {
+    if found is some(now) { at != gone and after[now] == sheet.rooms[at] } else { at == gone }
+  }
+
+  spec names = sheet.rooms.map(room => room.name)
+  prove every other, name in names { other == at or name != names[at] }
+  prove every other, room in sheet.rooms { other == at or room.name != sheet.rooms[at].name }
+  prove at == gone or after[if at < gone { at } else { at - 1 }] == sheet.rooms[at]
 }
 
 // Opens the hood in this case if it's closed, and closes it if it's open.

@@ -31,13 +31,16 @@ pub fn Pressures.at(self, place: Place) -> Fraction? {
   Fraction { numerator: try @numerators.get(place), denominator: @denominator }
 }
 
+// It's exactly the place's pressure less the baseline's.
+pub spec fn Pressures.is_reading(self, pascals: Fraction, place: Place, baseline: Place) -> Bool {
+  pascals.numerator.value() == @scaled_pressure(place) - @scaled_pressure(baseline)
+    and pascals.denominator.value() == @scale()
+}
+
 // What a gauge between the two places would read, in Pa.
 pub fn Pressures.against(self, place: Place, baseline: Place) -> Fraction? {
   claim (result is not none) == (@knows(place) and @knows(baseline))
-  claim if result is some(reading) {
-    reading.numerator.value() == @scaled_pressure(place) - @scaled_pressure(baseline)
-      and reading.denominator.value() == @scale()
-  }
+  claim if result is some(pascals) { @is_reading(pascals, place, baseline) }
 
   here = try @numerators.get(place)
   there = try @numerators.get(baseline)
