@@ -150,11 +150,6 @@ pub proof fn follows_a_removal(sheet: Worksheet, after: [Room], gone: Size, at: 
   claim if follow_room(sheet.rooms, after, at) returns found {
     if found is some(now) { at != gone and after[now] == sheet.rooms[at] } else { at == gone }
   }
-
-  spec names = sheet.rooms.map(room => room.name)
-  prove every other, name in names { other == at or name != names[at] }
-  prove every other, room in sheet.rooms { other == at or room.name != sheet.rooms[at].name }
-  prove at == gone or after[if at < gone { at } else { at - 1 }] == sheet.rooms[at]
 }
 
 // Opens the hood in this case if it's closed, and closes it if it's open.
