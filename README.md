@@ -25,7 +25,7 @@ FAIL: 1 of 2 doors pass in 3 cases; 1 room has no path to outside
 │                      ││                                                      │
 ╰──────────────────────╯╰──────────────────────────────────────────────────────╯
 r add room  h add hood  d add door  p preview supply  Enter edit  x remove
-Tab next list  c next case  u undo  s save report  q quit
+z zero on room  Tab next list  c next case  u undo  s save report  q quit
 ```
 
 ## Running it
@@ -48,11 +48,19 @@ else alone, including what can't be read or isn't an ordinary file, and says why
 | Tab, Up, Down | Move between lists, and within one |
 | `r`, `h`, `d` | Add a room, or a hood or door to the selected room (Rooms page) |
 | `p` | Preview another supply for the selected room (Rooms page) |
+| `z` | Read pressures against the selected room, or against outside again (Rooms page) |
 | `m` | Preview the middle of the supplies that work (in the preview) |
 | `a`, Space | Add a case, and open or close the selected hood in it (Cases page) |
 | Enter, `x`, `u` | Edit the selected row, remove it, and undo |
 | `c` | Show the next case's pressures and flows |
 | `s`, `q` | Save the report, and quit |
+
+`z` makes the selected room the *reference*. It reads 0.00, and each other room reads its own pressure
+less the reference's: in the list, on the "Pressure" line and in the preview, where the second figure
+is against the reference's pressure at the previewed supply. The reference stays with its room through
+changes and undo, until you press `z` again or the room is gone. While it has no path to outside,
+pressures are against outside, and the page says so. It isn't saved and isn't a step to undo, and the
+report is always against outside.
 
 In a door's form, pick each side with Left and Right, or by typing its name. Backspace takes back a
 letter, and Ctrl-U starts the name again. "Least Pa" and "Greatest Pa" are the door's limits, and are
@@ -139,6 +147,16 @@ Proved, of the results:
   each. It has no range only if none works, or if it's unknown, which is just when the table above
   says. The range is that of the current worksheet, whatever is typed. The middle is in the range, and
   is rounded down. The line's text, which doors it names and the `m` key are only tested.
+
+Proved, of the reference:
+- A room's reading is exactly its pressure less the reference's in the selected case, both now and at
+  the previewed supply. It's against outside just when there's no reference, or that has no path.
+- Whatever the reference, a room has a reading in a case exactly when it has a path to outside.
+- Choosing a reference changes nothing else: no entry, result or report, and nothing to undo.
+- Removing its room ends the reference, and any other removal leaves it with its room. Other changes
+  leave it at its place in the list. Once it has ended, no change or undo brings it back.
+- That it follows its room through undo, the `z` key, and that the screen shows these readings and
+  names the place that they're against, are only tested.
 
 Proved, of changes and saving:
 - Trying or discarding a supply leaves the worksheet alone, and applying it changes only that supply.
