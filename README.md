@@ -120,8 +120,9 @@ A name that's too long for a list keeps its start and at least its last four cha
 
 ## What's proved, and what isn't
 
-The proofs are about calls that return. They don't rule out a panic, after which the screen goes back
-to how it was before that key.
+The proofs stop short of the keys and the screen. Which key does what, the layout and its shortened
+names, and how results are written there and in the report, are only tested. The proofs don't rule out
+an internal error (a panic), after which the screen goes back to how it was before that key.
 
 Proved, of the results:
 - A worksheet is accepted exactly when its names are usable and unique, each door has two different
@@ -143,45 +144,50 @@ Proved, of the results:
   exactly when air goes that way in every case.
 - The preview finds that a door breaks exactly when it passes now and then wouldn't, and that it mends
   in just the opposite case.
-- The preview's range holds exactly the supplies that work, if the worksheet is solved again with
-  each. It has no range only if none works, or if it's unknown, which is just when the table above
-  says. The range is that of the current worksheet, whatever is typed. The middle is in the range, and
-  is rounded down. The line's text, which doors it names and the `m` key are only tested.
+- Every supply in the preview's range works for the current worksheet, and no other does, whatever is
+  typed. There's no range only if no supply works, there are no cases, or the room has no path to
+  outside. Which doors a "No supply works" line names is only tested.
+- The range's middle is in the range, and is rounded down.
+- The doors' results and the report, on its page and when it's saved, are those of the worksheet as it
+  stands in this copy of the program.
 
 Proved, of the reference:
 - A room's reading is exactly its pressure less the reference's in the selected case, both now and at
-  the previewed supply. It's against outside just when there's no reference, or that has no path.
+  the previewed supply. It's against outside just when there's no reference, or the reference has no
+  path to outside.
 - Whatever the reference, a room has a reading in a case exactly when it has a path to outside.
 - Choosing a reference changes nothing else: no entry, result or report, and nothing to undo.
-- Removing its room ends the reference, and any other removal leaves it with its room. Other changes
-  leave it at its place in the list. Once it has ended, no change or undo brings it back.
-- That it follows its room through undo, the `z` key, and that the screen shows these readings and
-  names the place that they're against, are only tested.
+- Removing its room ends the reference, and any other removal leaves it with its room. That it stays
+  with its room through other changes and undo is only tested.
+- Once the reference has ended, no change or undo brings it back.
 
-Proved, of changes and saving:
+Proved, of changes:
 - Trying or discarding a supply leaves the worksheet alone, and applying it changes only that supply.
-- In the preview, a signed number is added exactly to the current supply, and an unsigned one replaces
-  it. An entry is refused exactly when it can't be read or the result is out of range, and a blank or
-  a sign alone changes nothing. The field only applies the preview that it's drawn with, and only if
-  that has the supply that the entry means. That it's given the room's current supply, the text of
-  the "Supply" line, the steps and which message a refusal gets are only tested.
-- The verdicts, the report that's kept for the screen and the one that's saved are those of the
-  current worksheet.
-- A renamed room keeps its hoods and doors, and a renamed hood its setting in each case. A removal
-  takes the record that it's given, and a room takes its own hoods and doors, and no others.
-- Each change adds the worksheet before it to the history, and undo restores the latest of those.
-- Whatever the key, a save is only skipped if the worksheet is the one that was opened or last saved.
-  When the screen closes after any change, the worksheet is seen in its file, saved or else printed.
-  Printing is no help if the terminal itself was closed. That each change is saved at once, that a
-  failed save is retried, and that the JSON holds the whole worksheet, is only tested.
+- In the preview, a signed number is added exactly, and an unsigned one is the new supply. An entry is
+  refused exactly when it can't be read or the result is out of range. A blank or a sign alone changes
+  nothing. The steps, and that a change starts from the room's current supply, are only tested.
+- A supply is only applied if it's both the one being previewed and the one that the entry means.
+- A renamed room keeps its hoods and doors, and a renamed hood its setting in each case. A removed room
+  takes its own hoods and doors, and no others. This is proved only of the routines that do those
+  jobs. That an edit runs them on the selected row, and changes nothing else, is only tested.
+- Each change can be undone, and undo restores the worksheet as it was before that change.
+
+Proved, of saving:
 - A file that exists is only opened if it reads as a valid worksheet.
-- The only contents that saving a report replaces are empty, or have the report's title as their
-  first line. That it does replace those, and that it refuses pipes, devices and files that can't be
-  read, is only tested.
-- Saving the worksheet only replaces contents that this copy of the program read or wrote. The report
-  is only saved after a check that its path isn't the worksheet's. That the check sees through links
-  and other spellings is only tested. Nothing else writes a file. These proofs stop at Stet's file
-  calls, which can miss another program's write in the same instant.
+- A save is only skipped if the worksheet is the one that was opened or last saved. That each change
+  is saved at once, that a failed save is retried, and that the JSON holds the whole worksheet, are
+  only tested.
+- When the screen closes after any change, the worksheet is already in its file, or is saved, or else
+  is printed. Work marked "Not saved" can still be lost: if the terminal is closed, if the program is
+  killed outright, or if it's still solving 5 s after a signal to stop.
+- Saving the worksheet only replaces contents that this copy of the program read or wrote.
+- Saving the report only replaces a file that's empty, or has the report's title as its first line.
+  That may be another worksheet's report. That it does replace those, and that it refuses pipes,
+  devices and files that can't be read, are only tested.
+- The report is only saved after a check that its path isn't the worksheet's. That the check sees
+  through links and other spellings is only tested.
+- Nothing but those two saves writes a file. Either can miss another program's write in the same
+  instant.
 
 Checked on every solve: the pressures balance each room's surplus exactly. The solver itself is only
 tested.
@@ -192,6 +198,5 @@ figure and finding in the report, the results on each page and in the preview's 
 on the supplies that work (src/supply_model.tests). Both use Stet's big integers for that line.
 Renaming, removing and undoing are tested on those buildings too.
 
-Only tested otherwise: reading forms and files, which key does what, the layout and its shortened
-names, and what's in the file after a crash, a full disk or two copies at once. A script runs
-the built program on 310 rooms.
+Only tested otherwise: reading forms and files, and what's in the file after a crash, a full disk or
+two copies at once. A script runs the built program on 310 rooms.
