@@ -48,3 +48,56 @@ I saw each of these. They may be meant, but could hurt a user.
   preview busy for 55 s, and Esc waited behind them.
 - **Should shortened names stay distinct?** At 80 columns, "Laboratory 101 North" and "Laboratory 102
   North" are both "Labor…North" in the room list.
+
+## 2027-01-08, a second review, at 812da7f
+
+I looked where the first didn't, and found three small bugs in taking keys. Each saves an entry that
+wasn't meant, which `u` can undo. I saw no wrong pressure and no panic. I ran the built program with:
+- 8,453 random edits, removals, previews, undos and `z`s, from every list that offers them. After each,
+  the saved file and the room list's pressures matched a separate model of what the keys should do.
+- Hand-edited files, with misspelled, repeated or missing fields, four decimals, a BOM or CRLF.
+- Odd file names, a folder moved or replaced while open, hard and dangling links, and a save cut short
+  by a limit on file size.
+- Keys and the wheel queued behind a solve, pasted spreadsheet cells, Ctrl-Z, and the focus in emptied
+  lists.
+
+### Bugs, worst first
+
+**1. Esc is lost if `[` follows it during a solve, so Enter can apply a discarded preview.**
+- Input: open the 310 rooms of the first review's bug 1, and leave the file alone. Press Down and `p`,
+  and wait for the preview. Then press `[`, Esc, `[` and Enter, 0.2 s apart.
+- Right: Esc discards the preview, and Lab 100's supply stays 100, by rule 5 in NOTES.md. It does stay
+  if the keys are 2 s apart, or if the second `[` is left out or is `]`.
+- Seen: the preview stays open after Esc, and Enter saves a supply of 90.
+
+**2. Where Backspace sends Ctrl-H, it does nothing in a door's side, so a corrected name picks another
+place.**
+- Input: open examples/wing.json in a terminal whose Backspace sends 0x08 (`stty erase '^H'`). Press
+  `3`, Down, Enter and Tab. Type `Ch`, Backspace, `orridor` and Enter.
+- Right: D-101 goes from Corridor, as it does when Backspace sends 0x7f. README.md says "Backspace takes
+  back a letter", and the same key works in that form's Name and in the preview.
+- Seen: the door is saved as Outside → Chemistry.
+
+**3. Typing an accented name can pick another room, if the name was pasted with a separate accent.**
+- Input: in examples/wing.json, add a room and paste its name as `Réactifs`, with the é as `e` and
+  U+0301, as it can be in a Mac's file name. Press `3`, Down, Enter and Tab. Type `Réactifs` with the
+  keyboard's é (U+00E9), and Enter.
+- Right: D-101 goes from Réactifs. README.md says that typing a side's name picks it, and the program
+  takes both spellings of é as the same when it refuses a second room of one name.
+- Seen: the door is saved as Store → Chemistry. So it is for `Cold store`, pasted with a no-break space
+  and typed with a plain one.
+
+### For the owner to decide
+I saw each of these.
+- **Should a hood that I switched keep its setting when the case's default changes?** In "FH-1 only",
+  close FH-1 with Space, and then make the default "open". FH-1 opens again, and the case loses its `!`.
+  NOTES.md has the default cover hoods "that weren't switched in it".
+- **Should a door that breaks be scrolled into view in the preview?** On 310 rooms, press Page Down twice
+  and type a supply that breaks a door. Its BREAKS row goes to the top, out of sight, and no row in view
+  fails. The line above does say FAIL.
+- **Should colleagues be able to read a new worksheet or report?** Both get mode 600, where other new
+  files got 644. A worksheet that exists keeps its mode, but a save parts it from any hard link, which
+  keeps the old entries.
+- **Should the Report page keep a table's rows on one line?** At 80 columns, with rooms named "North
+  Corridor Level 1" and "Organic Chemistry 101", the Doors table wraps, and each least flow lands among
+  the doors' names.
