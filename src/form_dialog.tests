@@ -1,6 +1,6 @@
 import ./plans { DoorPlan, Plan, Steps, side_name }
 import ./samples { wing }
-import ./screen { Screen, back_tab, backspace, clear, down, escape, left, right }
+import ./screen { Screen, back_tab, backspace, clear, ctrl_h, down, escape, left, paste, right }
 import ./worksheet { Amount, Door, Hood, Room, Worksheet }
 
 test "a corridor and a laboratory are entered from nothing" {
@@ -166,4 +166,72 @@ test "limits survive renaming the door or its room, and keep it from going eithe
   expect screen.press("3").contains("D-1 Corridor → Synthesis")
   expect screen.press("\r\t\t\t{right}\r").contains("so it can't have a limit")
   expect limits_of_d101(screen) == (2.5, 20)
+}
+
+// Has the focus on D-101's From.
+fn screen_at_d101(sheet: Worksheet) -> Screen {
+  var screen = Screen.new(sheet)
+  screen.press("3{down}\r\t")
+  screen
+}
+
+// The example, with these names for Chemistry, Biology and Store.
+fn renamed_wing(names: [Str; 3]) -> Worksheet {
+  var screen = Screen.new(wing())
+  for name in names { screen.press("{down}\r{clear}{name}\r") }
+  screen.app.found.sheet
+}
+
+test "a mistyped side is refused from any field, until it's typed again" {
+  var screen = screen_at_d101(wing())
+  expect screen.rows_after("\tChemsitry").has("To Chemsitry (no match)")
+  for keys in ["\r", "\t\r"] {
+    rows = screen.rows_after(keys)
+    expect rows.has("To Chemsitry (no match)")
+    expect rows.any(row => row.starts_with("To matches nothing."))
+  }
+
+  shown = screen.press("{back_tab}Chemistry\r")
+  expect shown.contains("D-101 Corridor → Chemistry 20 -30.00 -1.50 +12.50 REVERSED")
+  expect screen.app.form is none and screen.app.revision == 0
+}
+
+test "a side is the place with the name that's typed, or else the first that starts with it" {
+  labs = renamed_wing(["Chemistry", "Lab 12", "Lab 1"])
+  tries: List<(Worksheet, Text, Text)> = [
+    (wing(), "bio", "Biology"),
+    (wing(), paste("Biology"), "Biology"),
+    (wing(), "Ch{backspace}orridor", "Corridor"),
+    (wing(), "Ch{ctrl_h}orridor", "Corridor"),
+    (wing(), "Sore{clear}", "Corridor"),
+    (labs, "Lab 1", "Lab 1"),
+    (labs, "Lab", "Lab 12"),
+    (renamed_wing(["Chemistry", "Re\u{301}actifs", "Store"]), "R\u{e9}actifs", "Re\u{301}actifs"),
+  ]
+  (sheet, keys, side) = each(tries)
+  var screen = screen_at_d101(sheet)
+  screen.press("{keys}\r")
+  expect screen.app.form is none
+  expect screen.app.found.sheet.doors[1] == Door { ..sheet.doors[1], from: :room(side) }
+}
+
+test "text that matches no option is refused in every field that has options" {
+  sheet = renamed_wing(["Chemistry", "Lab 12", "Lab 1"])
+  (keys, label, typed) = each(
+    ("3{down}\r\t", "From", "Coridor"),
+    ("3{down}\r\t", "From", "Lab 13"),
+    ("3{down}\r\t\t\t", "Air must go", "required"),
+    ("2\r\t", "Hoods by default", "colsed"),
+  )
+
+  var screen = Screen.new(sheet)
+  shown = screen.press("{keys}{typed}\r")
+  expect screen.app.found.sheet == sheet
+  expect shown.contains("{label} {typed} (no match)") and shown.contains("{label} matches nothing.")
+}
+
+test "typing after a refused Enter starts a new name" {
+  var screen = screen_at_d101(renamed_wing(["101", "101A", "Anteroom"]))
+  expect screen.press("101\r").contains("needs two different sides")
+  expect screen.press("Anteroom\r").contains("D-101 Anteroom → 101")
 }

@@ -11,7 +11,10 @@ pub const home = "\x1b[H"
 pub const escape = "\x1b"
 pub const back_tab = "\x1b[Z"
 pub const backspace = "\x7f"
+pub const ctrl_h = "\x08"
 pub const clear = "\x15"
+
+pub fn paste(text: Str) -> Text { "\x1b[200~{text}\x1b[201~" }
 
 pub data Screen { app: App, session: ui.Session }
 
