@@ -23,6 +23,8 @@
 12. A door without limits is judged by the way that its air goes, and by nothing else.
 13. A pressure on the Rooms page is always against the place that the page names.
 14. Choosing a reference changes no door's result, no entry and no report.
+15. A form never saves an option other than the one that it had, that I stepped to, or that my typing
+    names or begins.
 
 ## Other rules
 - Flows are in L/s, pressures in Pa and leakage in L/s per Pa.
@@ -31,6 +33,10 @@
 - A door's limits are 0 or more, with up to three decimals. Least above greatest is refused, and so is
   any limit, even 0, on an "either way" door. A file with such limits is invalid.
 - In a door's form, Enter doesn't stop at a blank limit. Tab reaches it.
+- While a field's text matches no option, Left and Right step from the option from before I typed.
+- After a refused Enter, or on coming back to a field with options, Backspace and Ctrl-U still edit
+  what I typed there. Erasing a new name brings back the option that the one before it picked, if any.
+- If several fields match nothing, each says so, and the refusal names the first.
 - A case has one result for a door. One that's REVERSED or NO FLOW isn't also too low or too high, so
   the findings name it once.
 - A door can be marked "either way". It carries air, but neither passes nor fails.

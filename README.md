@@ -62,9 +62,15 @@ changes and undo, until you press `z` again or the room is gone. While it has no
 pressures are against outside, and the page says so. It isn't saved and isn't a step to undo, and the
 report is always against outside.
 
-In a door's form, pick each side with Left and Right, or by typing its name. Backspace takes back a
-letter, and Ctrl-U starts the name again. "Least Pa" and "Greatest Pa" are the door's limits, and are
-saved as `least_pa` and `greatest_pa`. Leave one blank for no limit.
+Pick a door's sides, "Air must go" and "Hoods by default" with Left and Right, or by typing or pasting.
+The text picks the option with that whole name, or else the first listed that starts with it, ignoring
+case and spaces at either end. Backspace takes back a letter and Ctrl-U all of them, which brings back
+the option from before you typed. Typing after a refused Enter, or on coming back to the field, starts
+a new name. Text that matches nothing is shown with "(no match)", and the form is refused until you
+correct it, erase it or pick with Left or Right.
+
+"Least Pa" and "Greatest Pa" are a door's limits, and are saved as `least_pa` and `greatest_pa`. Leave
+one blank for no limit.
 
 In the preview, `250` is a new supply, and `-5` or `+20` is a change to the supply that the worksheet
 has now. A sign alone changes nothing. A change has up to three decimals, and is refused if it would
@@ -170,6 +176,9 @@ Proved, of changes:
 - A renamed room keeps its hoods and doors, and a renamed hood its setting in each case. A removed room
   takes its own hoods and doors, and no others. This is proved only of the routines that do those
   jobs. That an edit runs them on the selected row, and changes nothing else, is only tested.
+- Typed text only picks an option whose name it is or begins, and matches nothing just when there's no
+  such option. Which of several it picks, and that the form saves that one or is refused, are only
+  tested.
 - Each change can be undone, and undo restores the worksheet as it was before that change.
 
 Proved, of saving:

@@ -1,7 +1,7 @@
 // The state of the interface, and what the user can do to it.
 import ./assessment { Assessment }
 import ./edits { Entry, Target }
-import ./form { BadAmount, Form }
+import ./form { BadAmount, Form, NoMatch }
 import ./fraction { Fraction }
 import ./leak_paths { vented_places }
 import ./pressures { Pressures }
@@ -204,6 +204,7 @@ pub fn App.submit_form(edit self) {
   @enter(submitted.read(@found.sheet), submitted.at) catch e {
     error = match e {
       BadAmount(bad) => bad.message()
+      NoMatch(unmatched) => unmatched.message()
       Problem(problem) => problem.message()
     }
 

@@ -4,8 +4,9 @@ import ./edits { Entry }
 import ./wording
 import ./worksheet { Amount, Case, Door, Hood, Place, Room, Sash, Thousandths, Worksheet }
 
-// `typed` is what has been typed to pick an option, with any slips.
-pub data Choice { options: List<Text>, selected: Size, typed: Text = "" }
+// `untyped` is the option that holds while nothing is typed. `is_finished` is true after Enter or a
+// move to another field, when more typing would start a new name.
+pub data Choice { options: List<Text>, untyped: Size, typed: Text = "", is_finished: Bool = false }
 
 pub type Input = text(Text) | choice(Choice)
 pub data Field { label: Text, input: Input, is_optional: Bool = false }
@@ -20,44 +21,63 @@ pub fn BadAmount.message(self) -> Text {
   "{@label} needs a number of 0 or more, with up to 3 decimals."
 }
 
+pub data NoMatch { label: Text }
+
+pub fn NoMatch.message(self) -> Text {
+  "{@label} matches nothing. Correct it, or pick with Left or Right."
+}
+
 pub fn read_amount(label: Str, typed: Str) -> Amount {
   number = Thousandths.read(unicode.trim(typed)) else fail BadAmount { label }
   Amount.of(number) else fail BadAmount { label }
 }
 
-pub fn Choice.step(edit self, by: Int) {
-  @selected = (@selected + by).floor_mod(@options.size)
-  @typed.clear()
-}
-
-pub fn Choice.type_char(edit self, char: Char) {
-  @typed.push_char(char)
-  @pick_typed()
-}
-
-pub fn Choice.erase_char(edit self) {
-  _ = @typed.pop()
-  @pick_typed()
-}
-
-// Picks the option that's being typed. A letter that matches none starts a new name if it can, and
-// is otherwise skipped.
-fn Choice.pick_typed(edit self) {
-  names = @options.map(option => unicode.fold_simple(option))
-  var matched = ""
-  for char in unicode.fold_simple(@typed).chars {
-    attempts: List<Text> = ["{matched}{char}", "{char}"]
-    for start in attempts {
-      @selected =
-        names.find(start) else names.find_where(name => name.starts_with(start)) else continue
-      matched = start
-      break
-    }
+// The option that has the typed name, or else the first that starts with it.
+pub fn Choice.selected(self) -> Size? {
+  spec start = unicode.name_key(@typed)
+  claim if start.is_empty() {
+    result == @untyped
+  } else if result is some(at) {
+    unicode.name_key(@options[at]).starts_with(start)
+  } else {
+    every option in @options { not unicode.name_key(option).starts_with(start) }
   }
+
+  key = unicode.name_key(@typed)
+  if key.is_empty() { return @untyped }
+  names = @options.map(option => unicode.name_key(option))
+  names.find(key) else names.find_where(name => name.starts_with(key))
+}
+
+// Forgets the typed text, but keeps any option that it picked.
+fn Choice.settle(edit self) {
+  @untyped = @selected() else @untyped
+  @clear()
+}
+
+pub fn Choice.step(edit self, by: Int) {
+  @settle()
+  @untyped = (@untyped + by).floor_mod(@options.size)
+}
+
+pub fn Choice.type_text(edit self, text: Str) {
+  if @is_finished { @settle() }
+  @typed.add(text)
+}
+
+// A letter and its separate accent go together, as in a text field.
+pub fn Choice.erase_last(edit self) {
+  if unicode.graphemes(@typed).last() is some(last) { @typed.truncate(@typed.size - last.size) }
+  @is_finished = false
+}
+
+pub fn Choice.clear(edit self) {
+  @typed.clear()
+  @is_finished = false
 }
 
 fn choice_field(label: Str, take options: List<Text>, selected: Size) -> Field {
-  Field { label, input: :choice(Choice { options, selected }) }
+  Field { label, input: :choice(Choice { options, untyped: selected }) }
 }
 
 // A new record's numbers start blank, so that none is accepted without being entered.
@@ -137,7 +157,7 @@ fn Field.limit(self) -> Amount? {
 
 fn Field.chosen(self) -> Size {
   :choice(choice) = @input else panic("this field is a choice")
-  choice.selected
+  choice.selected() else fail NoMatch { label: @label }
 }
 
 // `sheet` is the worksheet that the form was opened on.

@@ -6,6 +6,8 @@ import ./caption
 import ./form { Choice, Form }
 import ./widgets
 
+const no_match = "(no match)"
+
 pub fn show(edit app: App) {
   claim app.counts_changes_since(old app)
 
@@ -46,23 +48,44 @@ fn fields(edit open: Form) -> Bool {
 fn picker(name: Str, edit choice: Choice) -> Bool {
   var is_entered = false
   ui.control(name, has_focus => {
-    if ui.has_changed("focus", "{has_focus}") { choice.typed.clear() }
-    ui.with_size(height: :fit, (width, _) => {
-      option = caption.shorten(choice.options[choice.selected], width - 4)
-      ui.label("◂ {option} ▸", style: Style { reverse: has_focus }, width: :fit)
-    })
-
-    if ui.is_pressed(:left) { choice.step(-1) }
-    if ui.is_pressed(:right) { choice.step(1) }
-    if ui.is_pressed(:backspace) { choice.erase_char() }
-    if ui.is_pressed(:char('u'), mods: :ctrl) { choice.typed.clear() }
+    ui.with_size(height: :fit, (width, _) => show_choice(choice, width, has_focus))
     is_entered = ui.is_pressed(:enter)
-    ui.on_event(event => {
-      :key(:char(char), :plain) = event else return false
-      choice.type_char(char)
-      true
-    })
+    if ui.has_changed("focus", "{has_focus}") or is_entered { choice.is_finished = true }
+    ui.on_event(event => edit_choice(edit choice, event))
   })
 
   is_entered
+}
+
+fn show_choice(choice: Choice, width: Size, has_focus: Bool) {
+  if choice.selected() is some(at) {
+    option = caption.shorten(choice.options[at], width - 4)
+    ui.label("◂ {option} ▸", style: Style { reverse: has_focus }, width: :fit)
+  } else {
+    typed = caption.shorten(choice.typed, width)
+    gap = if tui.display_width("{typed} {no_match}") <= width { " " } else { "\n" }
+    ui.text("{typed}{gap}{no_match}", style: Style { ..widgets.bad, reverse: has_focus })
+  }
+}
+
+// Returns false for an event that isn't the picker's.
+fn edit_choice(edit choice: Choice, event: tui.Event) -> Bool {
+  match event {
+    :key(:left, :plain) => choice.step(-1)
+    :key(:right, :plain) => choice.step(1)
+    :key(:backspace, :plain) | :key(:char('h'), :ctrl) => choice.erase_last()
+    :key(:char('u'), :ctrl) => choice.clear()
+    :key(:char(char), :plain) => choice.type_text("{char}")
+    :paste(text) => choice.type_text(on_one_line(text))
+    else => return false
+  }
+
+  true
+}
+
+// As in a text field, a paste's line breaks become spaces, and any at its end are dropped.
+fn on_one_line(pasted: Str) -> Text {
+  var text = pasted.replace("\r\n", "\n").replace("\r", "\n")
+  while text.ends_with("\n") { _ = text.pop() }
+  text.replace("\n", " ")
 }

@@ -235,3 +235,9 @@ test "typing after a refused Enter starts a new name" {
   expect screen.press("101\r").contains("needs two different sides")
   expect screen.press("Anteroom\r").contains("D-101 Anteroom → 101")
 }
+
+test "text that fills its field has the warning on the next row" {
+  var screen = screen_at_d101(wing())
+  rows = screen.rows_after("Organic Chemsitry Room 101")
+  expect rows.has("From Organic Chemsitry Room 101") and rows.has("(no match)")
+}
