@@ -2,6 +2,7 @@ import ./model { Model, is_open, thousandths_text }
 import ./plans { Plan, Steps, side_name }
 import ./samples { wing }
 import ./screen { Screen, down, right }
+import ./worksheet { Worksheet }
 
 test "opening a hood turns a door's air round" {
   var screen = Screen.new(wing())
@@ -15,6 +16,32 @@ test "opening a hood turns a door's air round" {
   expect after.contains("2 of 2 doors pass")
   screen.press(" ")
   expect screen.app.found.sheet == wing()
+}
+
+fn reopened(screen: Screen) -> Screen {
+  Screen.new(Worksheet.from_json(screen.app.found.sheet.to_json()))
+}
+
+test "a hood that I closed stays closed when its case's default becomes open" {
+  var screen = Screen.new(wing())
+  screen.press("2cc\t \t\t")
+  if each(false, true) {
+    screen = reopened(screen)
+    screen.press("2cc")
+  }
+
+  rows = screen.rows_after("\r\topen\r")
+  for row in [
+    "FH-1 Chemistry closed 60",
+    "FH-2 Chemistry open 200",
+    "FH-3 Biology open 150",
+    "D-101 Chemistry +110.00 +5.50 ok",
+    "D-102 Biology +170.00 +13.60 ok",
+  ] {
+    expect rows.has(row)
+  }
+
+  expect screen.rows_after("1hFH-4\r9\r1\r2").has("FH-4 Corridor open 9")
 }
 
 test "a new case is selected and tested" {
