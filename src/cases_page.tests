@@ -1,8 +1,8 @@
 import ./model { Model, is_open, thousandths_text }
 import ./plans { Plan, Steps, side_name }
 import ./samples { wing }
-import ./screen { Screen, down, right }
-import ./worksheet { Worksheet }
+import ./screen { Screen, down, home, right }
+import ./worksheet { Sash, Worksheet }
 
 test "opening a hood turns a door's air round" {
   var screen = Screen.new(wing())
@@ -42,6 +42,39 @@ test "a hood that I closed stays closed when its case's default becomes open" {
   }
 
   expect screen.rows_after("1hFH-4\r9\r1\r2").has("FH-4 Corridor open 9")
+}
+
+type HoodNumber = Int where 0 <= it <= 2
+type Change = switch(HoodNumber) | rename(HoodNumber) | set_default(Sash) | reopen
+
+test "a switched hood keeps its setting, and the others follow the default" (changes: [Change; 8]) {
+  set_time_limit(120s)
+
+  // These are the settings of "FH-1 only".
+  var default: Sash = :closed, switched: [Sash?; 3] = [:open, none, none]
+  var screen = Screen.new(wing())
+  for change in changes {
+    screen.press("2{down}{down}")
+    match change {
+      :switch(hood) => {
+        screen.press("\t{home}{down.repeat(hood)} \t\t")
+        switched[hood] = if (switched[hood] else default) is :open { :closed } else { :open }
+      }
+      :rename(hood) => screen.press("\t{home}{down.repeat(hood)}\rb\r\t\t")
+      :set_default(sash) => {
+        screen.press("\r\t{sash.name}\r")
+        default = sash
+      }
+      :reopen => screen = reopened(screen)
+    }
+
+    sheet = screen.app.found.sheet
+    for at, hood in sheet.hoods {
+      expect sheet.cases[2].sash(hood) == (switched[at] else default)
+    }
+
+    expect sheet.cases[..2] == wing().cases[..2]
+  }
 }
 
 test "a new case is selected and tested" {

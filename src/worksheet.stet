@@ -84,6 +84,8 @@ pub spec fn Hood.draw_in(self, case: Case) -> Int {
   if @is_open_in(case) { @open_flow.units } else { @closed_flow.units }
 }
 
+pub spec fn Case.with_default(self, other_hoods: Sash) -> Case { Case { ..self, other_hoods } }
+
 pub fn Case.sash(self, hood: Hood) -> Sash {
   claim (result is :open) == hood.is_open_in(self)
 
