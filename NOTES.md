@@ -25,6 +25,7 @@
 14. Choosing a reference changes no door's result, no entry and no report.
 15. A form never saves an option other than the one that it had, that I stepped to, or that my typing
     names or begins.
+16. Changing a case's default never changes a hood that I switched in that case.
 
 ## Other rules
 - Flows are in L/s, pressures in Pa and leakage in L/s per Pa.
@@ -54,7 +55,8 @@
   more, so that names keep their room.
 - If several cases tie for a door's least flow, the first is named as its weakest.
 - A new worksheet has the cases "All closed" and "All open".
-- A case has a default for its hoods, which covers new hoods and any that weren't switched in it.
+- A case has a default for its hoods, which covers new hoods and any that weren't switched in it. A hood
+  that's switched back still counts as switched, and only undo makes it follow the default again.
 - Removing a room removes its hoods and doors. Undo goes back to the start of the session.
 - If the selected room has no pressure, its panel still names the reference that the list is against.
 - The reference's name is shortened as in the lists. Beside it in the preview, so is the case's.

@@ -176,6 +176,8 @@ Proved, of changes:
 - A renamed room keeps its hoods and doors, and a renamed hood its setting in each case. A removed room
   takes its own hoods and doors, and no others. This is proved only of the routines that do those
   jobs. That an edit runs them on the selected row, and changes nothing else, is only tested.
+- A hood that's switched in a case keeps that setting, whatever the case's default becomes. That the
+  case's form, renaming the hood and reopening the file all keep it so is only tested.
 - Typed text only picks an option whose name it is or begins, and matches nothing just when there's no
   such option. Which of several it picks, and that the form saves that one or is refused, are only
   tested.

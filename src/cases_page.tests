@@ -15,7 +15,9 @@ test "opening a hood turns a door's air round" {
     and after.contains("D-101 Chemistry +110.00 +5.50 ok")
   expect after.contains("2 of 2 doors pass")
   screen.press(" ")
-  expect screen.app.found.sheet == wing()
+  var switched_back = wing()
+  switched_back.cases[0].hoods["FH-2"] = :closed
+  expect screen.app.found.sheet == switched_back
 }
 
 fn reopened(screen: Screen) -> Screen {

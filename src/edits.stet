@@ -159,17 +159,13 @@ pub fn toggle_hood(edit case: Case, hood: Hood) {
     other.name == hood.name or case.sash(other) == (old case).sash(other)
   }
 
-  // Whatever the default becomes, this hood stays as it's set here, and the rest do as they would have.
+  // Whatever the default becomes, this hood stays as it's set here, and the rest do as they would
+  // have.
   claim every default: Sash { case.with_default(default).sash(hood) == case.sash(hood) }
   claim every default: Sash, other: Hood {
     other.name == hood.name
       or case.with_default(default).sash(other) == (old case).with_default(default).sash(other)
   }
 
-  sash: Sash = if case.sash(hood) is :open { :closed } else { :open }
-  if sash == case.other_hoods {
-    case.hoods.swap_remove(hood.name)
-  } else {
-    case.hoods[hood.name] = sash
-  }
+  case.hoods[hood.name] = if case.sash(hood) is :open { :closed } else { :open }
 }
