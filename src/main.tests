@@ -162,3 +162,22 @@ test "the report doesn't replace another building's worksheet" {
   expect main() == 0 and Fs.files["b.json"] == wing_json
   expect Stdout.out.contains("The report wasn't saved") and Stdout.out.contains(name)
 }
+
+// Keys that are pressed during a solve arrive together, as these do.
+test "Esc discards a preview when a step and Enter are waiting behind it" {
+  run_as_written()
+  Fs.files["wing.json"] = copy wing_json
+  Stdin.after(1s, "\x1b[Bp[")
+  Stdin.after(2s, "\x1b[\r")
+  Stdin.after(3s, "\x03")
+  expect main() == 130 and storage.open("wing.json").1.rooms[1].supply == 300
+  expect Fs.files["wing.json"] == wing_json
+}
+
+test "an arrow, a supply and Enter can be typed ahead in a preview" {
+  run_as_written()
+  Fs.files["wing.json"] = copy wing_json
+  Stdin.after(1s, "\x1b[Bp[")
+  Stdin.after(2s, each("\x1b[B[\rq", "\x1bOB[\rq", "280\rq"))
+  expect main() == 0 and storage.open("wing.json").1.rooms[1].supply == 280
+}
