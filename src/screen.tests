@@ -24,7 +24,7 @@ pub fn Screen.new(sheet: Worksheet) -> Screen {
 
 // Returns what's on the screen after these keys, with each run of spaces made into one.
 pub fn Screen.press(edit self, keys: Str) -> ignorable Text {
-  @session.send_keys(keys)
+  @session.send_keys(keys, uses_alt: false)
   frame = @session.render((edit provider) => with ui.View = edit provider { view.show(edit @app) })
   frame.text().lines().map(line => line.words().list().join(" ")).join("\n")
 }
