@@ -26,6 +26,7 @@
 15. A form never saves an option other than the one that it had, that I stepped to, or that my typing
     names or begins.
 16. Changing a case's default never changes a hood that I switched in that case.
+17. A preview that I discarded changes nothing.
 
 ## Other rules
 - Flows are in L/s, pressures in Pa and leakage in L/s per Pa.

@@ -120,6 +120,13 @@ takes about 0.2 s for 300 rooms and 2 s for 1,000. If every room also leaks to t
 takes about 1 s and 50 s. Opening the preview solves just one case, in under 0.1 s and about 0.4 s
 for those buildings of 300 rooms.
 
+Keys that you press during a solve wait their turn, and then arrive together. A terminal sends a key
+such as an arrow as Esc and a few characters, so the rule is that Esc closes a preview or a form unless
+it and the keys waiting behind it spell one of the terminal's codes. The limit is that Esc, `[`, `A` is
+still Up, and Esc, `[`, `c` is Shift-Right, so the preview stays open and Enter would apply it. None of
+the preview's own keys spell a code. Keys that only look like one, as `[` and `q` do after Esc, are
+dropped.
+
 The screen is laid out for 80 by 24 or more. On a much smaller one, some lists have no room for rows.
 A name that's too long for a list keeps its start and at least its last four characters, as in
 "Labor…ry 101". The report has whole names.

@@ -3,6 +3,7 @@ import extra/term_ui as ui
 import extra/tui { Style }
 import ./app { App }
 import ./caption
+import ./esc_key
 import ./form { Choice, Form }
 import ./widgets
 
@@ -14,7 +15,7 @@ pub fn show(edit app: App) {
   title = app.form?.title else return
   ui.dialog("form", title, width: :fixed(60), gap: 1, () => {
     if edit app.form is some(open) and fields(edit open) { app.submit_form() }
-    if ui.is_pressed(:escape) { app.form = none }
+    if esc_key.is_pressed() { app.form = none }
     widgets.key_hints("Enter accept, Tab next field, Ctrl-U clear, Esc cancel")
   })
 }

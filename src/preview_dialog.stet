@@ -4,6 +4,7 @@ import extra/tui
 import ./app { App }
 import ./assessment { Assessment }
 import ./caption
+import ./esc_key
 import ./form { BadAmount }
 import ./preview { Preview }
 import ./supply_field { BadChange, SupplyField }
@@ -34,7 +35,7 @@ pub fn show(edit app: App) {
         widgets.key_hints("m middle of what works, ↑↓ scroll, Enter apply, Esc discard")
       })
 
-      if ui.is_pressed(:escape) { app.discard_preview() }
+      if esc_key.is_pressed() { app.discard_preview() }
     },
   )
 }
