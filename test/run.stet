@@ -4,19 +4,15 @@ import io
 import net
 import settings
 import tasks
+import unix
 import extra/tui
 import /src/worksheet { Case, Door, Hood, Place, Room, Thousandths, Worksheet }
 
-// Plays the program's output on `screen`, which is a terminal emulator, until that shows `text`.
-fn wait_for(terminal: net.Conn, edit screen: tui.Pane, text: Str) {
-  while not screen.frame(0).text().contains(text) {
-    output = tasks.limit_waits(60s, () => terminal.next()) catch _ { none }
-    _ = screen.push(output else panic("it didn't show {text}, but {screen.frame(0).text()}"))
-  }
-}
+// `screen` is a terminal emulator, on which the program's output is played.
+type Running { child: exec.Child, terminal: net.ConnId, screen: tui.Pane }
 
-// Opens lab.json, types each group of keys and waits for its text, and then quits.
-fn drive(steps: [(Str, Str)]) {
+// Opens lab.json.
+fn Running.new() -> Running {
   program = settings.program("PROGRAM") else panic("PROGRAM isn't set")
   options = exec.Start {
     input: :terminal,
@@ -28,17 +24,42 @@ fn drive(steps: [(Str, Str)]) {
 
   :started(child) = exec.start("{program} lab.json", options) else panic("it didn't start")
   terminal = Exec.stream(child, :input) else panic("it has no terminal")
-  var screen = tui.Pane.new(80, 24, 0)
-  for (keys, expected) in steps {
-    terminal.add(keys.bytes)
-    wait_for(terminal, edit screen, expected)
+  Running { child, terminal, screen: tui.Pane.new(80, 24, 0) }
+}
+
+// Types the keys, and waits for the screen to show the text.
+fn Running.press(edit self, keys: Str, text: Str) {
+  @terminal.add(keys.bytes)
+  while not @screen.frame(0).text().contains(text) {
+    output = tasks.limit_waits(60s, () => @terminal.next()) catch _ { none }
+    _ = @screen.push(output else panic("it didn't show {text}, but {@screen.frame(0).text()}"))
   }
+}
 
-  terminal.add("q".bytes)
+fn Running.type_slowly(self, keys: [Str], gap: Duration) {
+  for key in keys {
+    @terminal.add(key.bytes)
+    _ = tasks.sleep(gap)
+  }
+}
 
-  // Read to the end, since it can't end while the terminal's buffer is full.
-  while tasks.limit_waits(10s, () => terminal.next()) is not none {}
-  if not exec.wait_for_end(child) is :exited(0) { panic("it didn't end cleanly") }
+// Returns the rest of its output, and how it ended.
+fn Running.wait_for_end(take self) -> (List<u8>, exec.StopResult) {
+  var rest = List<u8>()
+  while tasks.limit_waits(10s, () => @terminal.next()) is some(output) { rest.extend(output) }
+  (rest, exec.wait_for_end(@child))
+}
+
+fn Running.quit(take self) {
+  @terminal.add("q".bytes)
+  if @wait_for_end().1 is not :exited(0) { panic("it didn't end cleanly") }
+}
+
+// Types each group of keys and waits for its text, and then quits.
+fn drive(steps: [(Str, Str)]) {
+  var running = Running.new()
+  for (keys, expected) in steps { running.press(keys, expected) }
+  running.quit()
 }
 
 // Ten corridors in a chain, each with 30 laboratories that also leak to their neighbors.
@@ -99,6 +120,54 @@ fn large_building() -> Worksheet {
   sheet
 }
 
+fn check_keys_during_a_solve() {
+  contents = large_building().to_json()
+  io.save("lab.json", contents)
+  var running = Running.new()
+  running.press("", "Hall 1")
+  running.press("\x1b[Bp", "Supply: 100 → 100")
+  running.type_slowly(["[", "\x1b", "[", "\r"], 200ms)
+  running.press("", "Edit room")
+  if io.read_text("lab.json") != contents { panic("a discarded preview was saved") }
+
+  running.press("\rp", "Supply: 100 → 100")
+  running.type_slowly(["[", "\x1b[B", "[", "\r"], 200ms)
+  running.press("", "Supply 80 - exhaust")
+  running.quit()
+  if Worksheet.from_json(io.read("lab.json")).rooms[1].supply != 80 { panic("80 wasn't saved") }
+}
+
+// Has Lab 100 selected, and Hall 1 renamed to Lobby after someone else changed the file.
+fn start_with_unsaved_work() -> Running {
+  contents = large_building().to_json()
+  io.save("lab.json", contents)
+  var running = Running.new()
+  running.press("", "Hall 1")
+  io.save("lab.json", "{contents}\n")
+  running.press("\r\x15Lobby\r\x1b[B", "Not saved")
+  running
+}
+
+fn check_stop_prints_work(take running: Running, signal: unix.SignalKind) {
+  _ = tasks.sleep(1s)
+  if Exec.signal(running.child, signal, false) is not :done { panic("the signal wasn't sent") }
+  (output, ending) = running.wait_for_end()
+  contents = large_building().to_json()
+  if not output.replace("\r\n", "\n").contains(contents.replace(`"Hall 1"`, `"Lobby"`)) {
+    panic("the worksheet wasn't printed")
+  }
+
+  if ending is not :killed(_) { panic("it didn't end by the signal") }
+  if io.read_text("lab.json") != "{contents}\n" { panic("their file was replaced") }
+}
+
+fn check_stop_with_steps_waiting(presses: Size) {
+  var running = start_with_unsaved_work()
+  running.press("p", "Supply: 100 → 100")
+  running.press("]".repeat(presses), "")
+  check_stop_prints_work(running, :term)
+}
+
 fn main() {
   drive([
     ("", "Getting started"),
@@ -127,4 +196,7 @@ fn main() {
   if not io.read_text("lab-report.txt").contains("FAIL: 299 of 300") {
     panic("the large report is wrong")
   }
+
+  check_keys_during_a_solve()
+  for presses in [10, 60] { check_stop_with_steps_waiting(presses) }
 }
