@@ -6,7 +6,7 @@ import settings
 import tasks
 import unix
 import extra/tui
-import /src/worksheet { Case, Door, Hood, Place, Room, Thousandths, Worksheet }
+import /src/worksheet { Amount, Case, Door, Hood, Place, Room, Thousandths, Worksheet }
 
 // `screen` is a terminal emulator, on which the program's output is played.
 type Running { child: exec.Child, terminal: net.ConnId, screen: tui.Pane }
@@ -137,35 +137,30 @@ fn check_keys_during_a_solve() {
   if Worksheet.from_json(io.read("lab.json")).rooms[1].supply != 80 { panic("80 wasn't saved") }
 }
 
-// Has Lab 100 selected, and Hall 1 renamed to Lobby after someone else changed the file.
-fn start_with_unsaved_work() -> Running {
-  contents = large_building().to_json()
-  io.save("lab.json", contents)
+// Renames Hall 1 after someone else has changed the file, and stops the program while it's busy
+// with the `waiting` keys. Those may change Lab 100's supply to `other_supply`, but nothing else.
+fn check_stop(signal: unix.SignalKind, waiting: Str, other_supply: Amount? = none) {
+  sheet = large_building()
+  io.save("lab.json", sheet.to_json())
   var running = Running.new()
   running.press("", "Hall 1")
-  io.save("lab.json", "{contents}\n")
-  running.press("\r\x15Lobby\r\x1b[B", "Not saved")
-  running
-}
+  theirs = "{sheet.to_json()}\n"
+  io.save("lab.json", theirs)
+  running.press("\r\x15Lobby\r\x1b[Bp", "Supply: 100 → 100")
+  running.type_slowly([waiting], 1s)
 
-fn check_stop_prints_work(take running: Running, signal: unix.SignalKind) {
-  _ = tasks.sleep(1s)
   if Exec.signal(running.child, signal, false) is not :done { panic("the signal wasn't sent") }
   (output, ending) = running.wait_for_end()
-  contents = large_building().to_json()
-  if not output.replace("\r\n", "\n").contains(contents.replace(`"Hall 1"`, `"Lobby"`)) {
-    panic("the worksheet wasn't printed")
-  }
+  printed = output.replace("\r\n", "\n")
+  is_printed = [100, other_supply else 100].any(supply => {
+    var mine = copy sheet
+    mine.rooms[1].supply = supply
+    printed.contains(mine.to_json().replace(`"Hall 1"`, `"Lobby"`))
+  })
 
+  if not is_printed { panic("the worksheet wasn't printed") }
   if ending is not :killed(_) { panic("it didn't end by the signal") }
-  if io.read_text("lab.json") != "{contents}\n" { panic("their file was replaced") }
-}
-
-fn check_stop_with_steps_waiting(presses: Size) {
-  var running = start_with_unsaved_work()
-  running.press("p", "Supply: 100 → 100")
-  running.press("]".repeat(presses), "")
-  check_stop_prints_work(running, :term)
+  if io.read_text("lab.json") != theirs { panic("their file was replaced") }
 }
 
 fn main() {
@@ -198,5 +193,10 @@ fn main() {
   }
 
   check_keys_during_a_solve()
-  for presses in [10, 60] { check_stop_with_steps_waiting(presses) }
+  for presses in [10, 60] { check_stop(:term, "]".repeat(presses)) }
+
+  // These solve by an entry, by a change and its undoing, and by opening the preview.
+  check_stop(:int, "5\x7f".repeat(200))
+  check_stop(:hup, "\r" + "\r\t5\ru".repeat(200), other_supply: 1005)
+  check_stop(:term, "\rp".repeat(500))
 }
