@@ -70,6 +70,7 @@
 - The preview's "No supply works" line has whole names, and wraps if it has to.
 - A failed save is shown and tried again. If it still fails at the end, the worksheet is printed as
   JSON and the exit code is 1. Unsaved work goes to no second file.
+- After a signal, the program saves or prints in the same way, but ends by that signal.
 - If the worksheet's file is deleted while it's open, the next change saves it again.
 - Quitting after any change looks at the file once more. If it's gone, it's saved again. If someone
   else has changed it, it's left alone, the worksheet is printed and the exit code is 1.

@@ -127,6 +127,10 @@ still Up, and Esc, `[`, `c` is Shift-Right, so the preview stays open and Enter 
 the preview's own keys spell a code. Keys that only look like one, as `[` and `q` do after Esc, are
 dropped.
 
+A signal such as SIGTERM drops the keys that are waiting. The program ends after the solve that it's
+on, with the worksheet saved or printed. It has 5 s for that, so on a far larger building a single solve
+can still prevent it, and work marked "Not saved" is then lost.
+
 The screen is laid out for 80 by 24 or more. On a much smaller one, some lists have no room for rows.
 A name that's too long for a list keeps its start and at least its last four characters, as in
 "Labor…ry 101". The report has whole names.
@@ -197,7 +201,8 @@ Proved, of saving:
   only tested.
 - When the screen closes after any change, the worksheet is already in its file, or is saved, or else
   is printed. Work marked "Not saved" can still be lost: if the terminal is closed, if the program is
-  killed outright, or if it's still solving 5 s after a signal to stop.
+  killed outright, or if a single solve goes on for 5 s after a signal to stop. That a signal closes
+  the screen, however many keys are waiting, is only tested.
 - Saving the worksheet only replaces contents that this copy of the program read or wrote.
 - Saving the report only replaces a file that's empty, or has the report's title as its first line.
   That may be another worksheet's report. That it does replace those, and that it refuses pipes,

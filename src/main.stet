@@ -6,6 +6,7 @@ import file_changes
 import io
 import screen_io { ScreenIo }
 import system
+import tasks
 import terminal
 import extra/term_ui as ui
 import ./app { App }
@@ -69,11 +70,23 @@ fn save_report(edit state: State, path: Path) {
   state.app.notice = "Saved the report as {path.display()}"
 }
 
+// A signal only arrives at a wait, and there's none between keys that were typed ahead. Each may
+// need a solve, so together they could outlast `time_to_stop`.
+fn drop_keys_after_signal() {
+  ui.intercept_keys(_ => {
+    // The signal's own task may only get its turn after this one, so one wait isn't always enough.
+    is_stopping = not tasks.yield_now() or tasks.sleep(0s) is not :woke
+    if is_stopping { ui.quit() }
+    is_stopping
+  })
+}
+
 // Takes over the terminal, runs the view until it ends, and then puts the terminal back.
 fn run_on_screen(edit state: State, report_file: Path) -> ui.Ending {
   (ending, received) = terminal.full_screen(time_to_stop, screen => with ScreenIo = screen.io() {
     options = ui.Options { uses_alt: false }
     ui.run(edit state, options, (edit draft, edit provider) => with ui.View = edit provider {
+      drop_keys_after_signal()
       view.show(edit draft.app)
       if ui.is_pressed(:char('s')) { save_report(edit draft, report_file) }
       autosave(edit draft)
