@@ -48,6 +48,29 @@ test "a file that isn't a worksheet is reported and left alone" {
   expect main() == 1 and Fs.files["wing.json"] == contents.bytes
 }
 
+test "a pipe, a device or a folder is refused as the worksheet, even through a link" {
+  run_as_written()
+  match each(0..3) {
+    0 => file_details.make_pipe("odd", 0o666)
+    1 => file_details.make_symlink("/dev/null", "odd")
+    else => io.make_folders("odd")
+  }
+
+  file_details.make_symlink("odd", "link")
+  Env.arguments = [each("odd", "link")]
+  before = io.stat("odd")
+  expect main() == 1 and io.stat("odd") == before
+  expect Log.lines.any(line => line.contains("isn't an ordinary file"))
+}
+
+test "a link to a worksheet in the same folder opens" {
+  run_as_written()
+  Fs.files["real.json"] = copy wing_json
+  file_details.make_symlink("real.json", "wing.json")
+  Stdin.after(1s, "q")
+  expect main() == 0 and Stdout.out.contains("Chemistry")
+}
+
 test "a file with a limit on an either-way door isn't opened, and is left alone" {
   run_as_written()
   contents = wing_json.replace(`"leakage": 50`, `"leakage": 50, "least_pa": 1`)

@@ -1,5 +1,6 @@
 // Types into the built program, PROGRAM, on a terminal of its own, and checks what it draws.
 import exec
+import file_details
 import io
 import net
 import settings
@@ -163,7 +164,18 @@ fn check_stop(signal: unix.SignalKind, waiting: Str, other_supply: Amount? = non
   if io.read_text("lab.json") != theirs { panic("their file was replaced") }
 }
 
+// Nothing writes to this pipe, so reading it would never end.
+fn check_pipe_is_refused() {
+  file_details.make_pipe("lab.json", 0o600)
+  var running = Running.new()
+  running.press("", "isn't an ordinary file")
+  if running.wait_for_end().1 is not :exited(1) { panic("it didn't exit with 1") }
+  if io.stat("lab.json")?.kind != :pipe { panic("the pipe is gone") }
+  io.remove("lab.json")
+}
+
 fn main() {
+  check_pipe_is_refused()
   drive([
     ("", "Getting started"),
     ("rLab\r10\r40\r", "No leakage path"),
