@@ -33,6 +33,7 @@ type State { app: App, file: WorksheetFile, saved_revision: Int? = 0 }
   claim if @saved_revision == @app.revision { @file.keeps(@app.found.sheet) }
 
 claim never uses files except [files.read, WorksheetFile.save, storage.save_report]
+claim never uses file_changes.snapshot except [storage.read_ordinary_file]
 
 fn report_path(options: Options) -> Path {
   if options.report is some(chosen) { return chosen.path() }

@@ -22,6 +22,15 @@ pub spec fn WorksheetFile.keeps(self, sheet: Worksheet) -> Bool {
   @kept is some(kept) and identical(kept, sheet)
 }
 
+fn read_ordinary_file(path: Path) -> file_changes.Snapshot {
+  // Reading a pipe or a device may never end.
+  claim before file_changes.snapshot(read_path, _) {
+    last io.stat(read_path) returned found and (found is none or found?.kind == :file)
+  }
+
+  file_changes.snapshot(path)
+}
+
 // A file that isn't there yet starts as a new worksheet.
 pub fn open(path: Path) -> (WorksheetFile, Worksheet) {
   claim if succeeds { result.0.keeps(result.1) }
@@ -35,7 +44,7 @@ pub fn open(path: Path) -> (WorksheetFile, Worksheet) {
       or (last Worksheet.from_json returned parsed and identical(parsed, result.1))
   }
 
-  snapshot = file_changes.snapshot(path) catch e { fail Unusable { reason: "can't read {e}" } }
+  snapshot = read_ordinary_file(path) catch e { fail Unusable { reason: "can't read {e}" } }
   sheet = if snapshot.bytes is some(contents) { parse(path, contents) } else { Worksheet.new() }
   (WorksheetFile { path, own_versions: [snapshot.bytes], kept: proof_only(sheet) }, sheet)
 }
@@ -59,7 +68,7 @@ pub fn WorksheetFile.is_seen_to_hold(self, sheet: Worksheet) -> Bool {
     }
   }
 
-  snapshot = file_changes.snapshot(@path) catch _ { return false }
+  snapshot = read_ordinary_file(@path) catch _ { return false }
   snapshot.bytes is some(bytes) and bytes == sheet.to_json().bytes
 }
 
@@ -82,7 +91,7 @@ pub fn WorksheetFile.save(edit self, sheet: Worksheet) {
 
   claim never uses files except [files.read, file_changes.Snapshot.replace_if_unchanged]
 
-  snapshot = file_changes.snapshot(@path)
+  snapshot = read_ordinary_file(@path)
   if snapshot.bytes is not none and not @own_versions.has(snapshot.bytes) {
     fail io.error(@path, :changed)
   }
@@ -167,7 +176,7 @@ pub fn save_report(path: Path, text: Str, source: WorksheetFile) {
     // This comes first so that a pipe isn't waited for, and a huge file isn't read whole.
     if io.stat(path) is not none { check_replaceable(path, read_start(path)) }
 
-    snapshot = file_changes.snapshot(path)
+    snapshot = read_ordinary_file(path)
     if snapshot.bytes is some(contents) { check_replaceable(path, contents) }
     snapshot.replace_if_unchanged(path, text)
   } catch io.Error(e) {

@@ -68,6 +68,14 @@ test "a file that someone else made meanwhile is left alone, and a deleted one i
   expect holds(wing_with_supply(1))
 }
 
+test "a pipe that takes the open worksheet's place is neither read nor replaced" {
+  var file = open("wing.json").0
+  file_details.make_pipe("wing.json", 0o666)
+  expect not file.is_seen_to_hold(wing())
+  expect file.save(wing()) fails io.Error { reason: :not_file, .. }
+  expect io.stat("wing.json")?.kind == :pipe
+}
+
 test "someone else's return to an earlier version counts as their change" {
   var file = open("wing.json").0
   file.save(wing())
