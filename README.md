@@ -42,6 +42,8 @@ Name a file that doesn't exist to start a new worksheet. Each change is saved as
 replaces a file that's empty, or whose first line is exactly the report's title. It leaves anything
 else alone, including what can't be read or isn't an ordinary file, and says why.
 
+A pipe, a device or a folder is refused as the worksheet, even through a link, with exit code 1.
+
 | Key | What it does |
 |-|-|
 | `1` to `4`, Left, Right | Show the rooms, the cases, all doors or the report |
@@ -196,6 +198,7 @@ Proved, of changes:
 
 Proved, of saving:
 - A file that exists is only opened if it reads as a valid worksheet.
+- The worksheet's path is only read just after it's been seen to be an ordinary file, or missing.
 - A save is only skipped if the worksheet is the one that was opened or last saved. That each change
   is saved at once, that a failed save is retried, and that the JSON holds the whole worksheet, are
   only tested.

@@ -28,6 +28,7 @@ fn read_ordinary_file(path: Path) -> file_changes.Snapshot {
     last io.stat(read_path) returned found and (found is none or found?.kind == :file)
   }
 
+  if io.stat(path) is some(found) and found.kind is not :file { fail io.error(path, :not_file) }
   file_changes.snapshot(path)
 }
 
@@ -44,7 +45,14 @@ pub fn open(path: Path) -> (WorksheetFile, Worksheet) {
       or (last Worksheet.from_json returned parsed and identical(parsed, result.1))
   }
 
-  snapshot = read_ordinary_file(path) catch e { fail Unusable { reason: "can't read {e}" } }
+  snapshot = read_ordinary_file(path) catch e {
+    if e.reason is :not_file {
+      fail Unusable { reason: "{path.display()} isn't an ordinary file" }
+    }
+
+    fail Unusable { reason: "can't read {e}" }
+  }
+
   sheet = if snapshot.bytes is some(contents) { parse(path, contents) } else { Worksheet.new() }
   (WorksheetFile { path, own_versions: [snapshot.bytes], kept: proof_only(sheet) }, sheet)
 }
