@@ -1,9 +1,7 @@
 # Notes
 
 ## Open questions
-- What should a reference with no path to outside show? The ticket has the reference read 0.00, but
-  rule 4 gives such a room no pressure, and every other room one. So for now it stays the reference
-  and reads "unknown", and until it has a path, pressures are against outside and the page says why.
+None.
 
 ## Rules that must always hold
 1. A door passes only if air moves the required way in every listed case. Still air, an unknown flow
@@ -59,6 +57,8 @@
 - A case has a default for its hoods, which covers new hoods and any that weren't switched in it. A hood
   that's switched back still counts as switched, and only undo makes it follow the default again.
 - Removing a room removes its hoods and doors. Undo goes back to the start of the session.
+- A reference with no path to outside stays the reference, and reads "unknown". Until it has a path,
+  pressures are against outside, and the page says why.
 - If the selected room has no pressure, its panel still names the reference that the list is against.
 - The reference's name is shortened as in the lists. Beside it in the preview, so is the case's.
 - While the preview's entry is refused, it goes on showing the last supply that wasn't, and a step
@@ -72,6 +72,7 @@
   JSON and the exit code is 1. Unsaved work goes to no second file.
 - After a signal, the program saves or prints in the same way, but ends by that signal.
 - If the worksheet's file is deleted while it's open, the next change saves it again.
+- If a pipe, a device or a folder takes the open worksheet's place, it's left alone, and saves fail.
 - Quitting after any change looks at the file once more. If it's gone, it's saved again. If someone
   else has changed it, it's left alone, the worksheet is printed and the exit code is 1.
 - A file that holds just the report's title, with no line ending, counts as an earlier report.

@@ -42,7 +42,9 @@ Name a file that doesn't exist to start a new worksheet. Each change is saved as
 replaces a file that's empty, or whose first line is exactly the report's title. It leaves anything
 else alone, including what can't be read or isn't an ordinary file, and says why.
 
-A pipe, a device or a folder is refused as the worksheet, even through a link, with exit code 1.
+A new worksheet or report is readable only by its owner. A pipe, a device or a folder is refused as the
+worksheet, even through a link, with exit code 1. A worksheet behind a link that leads out of the
+current folder may need its real path, as the link gives "access is denied".
 
 | Key | What it does |
 |-|-|
@@ -56,6 +58,9 @@ A pipe, a device or a folder is refused as the worksheet, even through a link, w
 | Enter, `x`, `u` | Edit the selected row, remove it, and undo |
 | `c` | Show the next case's pressures and flows |
 | `s`, `q` | Save the report, and quit |
+
+A hood that you switch with Space keeps that setting in that case, even if it equals the case's default.
+The other hoods follow the default.
 
 `z` makes the selected room the *reference*. It reads 0.00, and each other room reads its own pressure
 less the reference's: in the list, on the "Pressure" line and in the preview, where the second figure
@@ -225,4 +230,4 @@ on the supplies that work (src/supply_model.tests). Both use Stet's big integers
 Renaming, removing and undoing are tested on those buildings too.
 
 Only tested otherwise: reading forms and files, and what's in the file after a crash, a full disk or
-two copies at once. A script runs the built program on 310 rooms.
+two copies at once. A script runs the built program on 310 rooms, with keys and signals during solves.
