@@ -203,7 +203,8 @@ Proved, of changes:
 
 Proved, of saving:
 - A file that exists is only opened if it reads as a valid worksheet.
-- The worksheet's path is only read just after it's been seen to be an ordinary file, or missing.
+- The routine that reads a whole file first sees that it's an ordinary one, or missing. How any other
+  kind is refused is only tested.
 - A save is only skipped if the worksheet is the one that was opened or last saved. That each change
   is saved at once, that a failed save is retried, and that the JSON holds the whole worksheet, are
   only tested.
