@@ -3,7 +3,7 @@ import extra/tui
 import server/scenarios { HostProcess, becomes_true, start_command }
 import ./main as airflow
 import ./samples { wing, wing_json }
-import ./screen { Screen, clear, down }
+import ./screen { Screen, add_office, clear, down }
 
 // Types the keys, and waits for the screen to show the text.
 fn press(running: HostProcess, keys: Str, expected: Str) {
@@ -20,7 +20,7 @@ test "an entry outlives a kill, and a second copy doesn't overwrite it" with sce
     first = start_command("wing.json", has_terminal: true)
     second = start_command("wing.json", has_terminal: true)
     press(second, "", "Getting started")
-    press(first, "rOffice\r10\r5\r", "! Office")
+    press(first, add_office, "! Office")
     first.signal(:kill)
     press(second, "rGym\r10\r5\r", "Not saved")
     second.type_text("q")
@@ -33,7 +33,7 @@ test "a failed save is tried again" with scenarios {
   scenarios.run(airflow.main, autostart: false, () => {
     scenarios.main_host().edit_disk(disk => disk.free_bytes = 0)
     running = start_command("wing.json", has_terminal: true)
-    press(running, "rOffice\r10\r5\r", "Not saved")
+    press(running, add_office, "Not saved")
     scenarios.main_host().edit_disk(disk => disk.free_bytes = 1_000_000)
     expect becomes_true(3s, () => scenarios.read_file("wing.json")?.contains("Office") else false)
   })
@@ -41,7 +41,7 @@ test "a failed save is tried again" with scenarios {
 
 test "every kind of change is in the file before the next key" with scenarios {
   changes: List<Text> = [
-    "rOffice\r10\r5\r",
+    add_office,
     "hFH-4\r9\r1\r",
     "dD-9\r\r\r\r2\r",
     "\r{clear}Study\r",
@@ -75,7 +75,7 @@ test "every kind of change is in the file before the next key" with scenarios {
 test "my entries outlive a file that's deleted before I quit" with scenarios {
   scenarios.run(airflow.main, autostart: false, () => {
     running = start_command("wing.json", has_terminal: true)
-    press(running, "rOffice\r10\r5\r", "! Office")
+    press(running, add_office, "! Office")
     scenarios.remove_file("wing.json")
     running.type_text("q")
     expect running.wait_for_exit(1s) == 0
@@ -90,7 +90,7 @@ test "whatever happens to the file, quitting keeps my entries and theirs" with s
     scenarios.write_file("wing.json", wing_json)
     running = start_command("wing.json", has_terminal: true)
     press(running, "", "Corridor")
-    if has_entered { press(running, "rOffice\r10\r5\r", "! Office") }
+    if has_entered { press(running, add_office, "! Office") }
     scenarios.remove_file("wing.json")
     if theirs is some(text) { scenarios.write_file("wing.json", text) }
     running.type_text("q")
@@ -109,7 +109,7 @@ test "whatever happens to the file, quitting keeps my entries and theirs" with s
 test "a disk that fills up after the last save doesn't spoil the exit" with scenarios {
   scenarios.run(airflow.main, autostart: false, () => {
     running = start_command("wing.json", has_terminal: true)
-    press(running, "rOffice\r10\r5\r", "! Office")
+    press(running, add_office, "! Office")
     scenarios.main_host().edit_disk(disk => disk.free_bytes = 0)
     running.type_text("q")
     expect running.wait_for_exit(1s) == 0

@@ -4,7 +4,8 @@ import sockets { FakeSignals }
 import system { FakeDisk, FakeEnv, FakeLog, FakeStdin, FakeStdout }
 import unix { FakeTerminal }
 import ./assessment { Assessment }
-import ./samples { limited_wing, wing_json }
+import ./samples { limited_wing, wing_json, wing_report }
+import ./screen { add_office, ctrl_c, down, escape }
 import ./worksheet { Worksheet }
 
 with Env = FakeEnv { vars: Map(), arguments: ["wing.json"] },
@@ -25,7 +26,7 @@ test "q quits, and the terminal is put back" {
 
 test "Ctrl-C isn't a success" {
   run_as_written()
-  Stdin.after(1s, "\x03")
+  Stdin.after(1s, ctrl_c)
   expect main() == 130
 }
 
@@ -83,7 +84,7 @@ test "a file with a limit on an either-way door isn't opened, and is left alone"
 test "the report is of the worksheet as it stands" {
   run_as_written()
   Fs.files["wing.json"] = copy wing_json
-  Stdin.after(1s, "rOffice\r10\r5\rsq")
+  Stdin.after(1s, "{add_office}sq")
   expect main() == 0
 
   saved = Worksheet.from_json(Fs.files["wing.json"])
@@ -94,12 +95,10 @@ test "the report is of the worksheet as it stands" {
 test "limits and a supply from the preview are there when the file is opened again" {
   run_as_written()
   Fs.files["wing.json"] = copy wing_json
-  Stdin.after(1s, "3\x1b[B\r\t\t\t\t\t2.5\t20\r1\x1b[Bpm\rq")
+  Stdin.after(1s, "3{down}\r\t\t\t\t\t2.5\t20\r1{down}pm\rq")
   expect main() == 0
   expect storage.open("wing.json").1 == limited_wing(2.5, 20, supply: 185)
 }
-
-const wing_report: [u8] = embed "../examples/wing-report.txt"
 
 test "a reference is in neither file, and the next run starts against outside" {
   run_as_written()
@@ -128,7 +127,7 @@ test "the report doesn't take the place of a worksheet that has no file yet" {
   run_as_written()
   Env.arguments = ["wing.json", "--report", each("wing.json", "./wing.json")]
   Stdin.after(1s, "s")
-  Stdin.after(2s, "rOffice\r10\r5\rq")
+  Stdin.after(2s, "{add_office}q")
   expect main() == 0 and Stdout.out.contains("it would replace the worksheet")
   expect Worksheet.from_json(Fs.files["wing.json"]).rooms[0].name == "Office"
 }
@@ -138,7 +137,7 @@ test "the report doesn't take a new worksheet's place through a link" {
   Env.arguments = ["wing.json", "--report", "report.txt"]
   file_details.make_symlink("wing.json", "report.txt")
   Stdin.after(1s, "s")
-  Stdin.after(2s, "rOffice\r10\r5\rq")
+  Stdin.after(2s, "{add_office}q")
   expect main() == 0
   expect Worksheet.from_json(Fs.files["wing.json"]).rooms[0].name == "Office"
 }
@@ -146,7 +145,7 @@ test "the report doesn't take a new worksheet's place through a link" {
 test "work that can't be saved is flagged at once, and printed at the end" {
   run_as_written()
   Fs.free_bytes = 0
-  Stdin.after(1s, "rOffice\r10\r5\r")
+  Stdin.after(1s, add_office)
   Stdin.after(2s, "q")
   expect main() == 1
   expect Stdout.out.contains("Not saved") and Stdout.out.contains(`"name": "Office"`)
@@ -157,7 +156,7 @@ test "whichever write fails, the next save makes up for it, even after an undo" 
   Fs.files["wing.json"] = copy wing_json
   Fs.failing_changes = [each(0..8)]
   is_undone = each(false, true)
-  Stdin.after(1s, "rOffice\r10\r5\r")
+  Stdin.after(1s, add_office)
   Stdin.after(1500ms, if is_undone { "uq" } else { "q" })
   expect main() == 0
   expect Worksheet.from_json(Fs.files["wing.json"]).rooms.size == if is_undone { 4 } else { 5 }
@@ -166,8 +165,8 @@ test "whichever write fails, the next save makes up for it, even after an undo" 
 test "a signal or Ctrl-C doesn't lose what's waiting to be saved" {
   run_as_written()
   Fs.failing_changes = [0]
-  Stdin.after(1s, "rOffice\r10\r5\r")
-  if each(false, true) { Signals.after(1500ms, :term) } else { Stdin.after(1500ms, "\x03") }
+  Stdin.after(1s, add_office)
+  if each(false, true) { Signals.after(1500ms, :term) } else { Stdin.after(1500ms, ctrl_c) }
   _ = main()
   expect Stdout.out.contains("Not saved")
   expect Worksheet.from_json(Fs.files["wing.json"]).rooms[0].name == "Office"
@@ -190,9 +189,9 @@ test "the report doesn't replace another building's worksheet" {
 test "Esc discards a preview when a step and Enter are waiting behind it" {
   run_as_written()
   Fs.files["wing.json"] = copy wing_json
-  Stdin.after(1s, "\x1b[Bp[")
-  Stdin.after(2s, "\x1b[\r")
-  Stdin.after(3s, "\x03")
+  Stdin.after(1s, "{down}p[")
+  Stdin.after(2s, "{escape}[\r")
+  Stdin.after(3s, ctrl_c)
   expect main() == 130 and storage.open("wing.json").1.rooms[1].supply == 300
   expect Fs.files["wing.json"] == wing_json
 }
@@ -200,7 +199,8 @@ test "Esc discards a preview when a step and Enter are waiting behind it" {
 test "an arrow, a supply and Enter can be typed ahead in a preview" {
   run_as_written()
   Fs.files["wing.json"] = copy wing_json
-  Stdin.after(1s, "\x1b[Bp[")
-  Stdin.after(2s, each("\x1b[B[\rq", "\x1bOB[\rq", "280\rq"))
+  Stdin.after(1s, "{down}p[")
+  other_down = "\x1bOB"  // Some terminals send this for Down.
+  Stdin.after(2s, each("{down}[\rq", "{other_down}[\rq", "280\rq"))
   expect main() == 0 and storage.open("wing.json").1.rooms[1].supply == 280
 }

@@ -1,5 +1,5 @@
 import ./model { Model }
-import ./plans { Plan, side_place }
+import ./plans { Plan, side_name, side_place }
 import ./samples { building, wing }
 import ./wording
 import ./worksheet { Hood, Thousandths }
@@ -75,10 +75,6 @@ fn settled_pressures(surpluses: [Int], doors: [(Side, Side, Leakage)]) -> List<F
   pressures
 }
 
-fn numbered(side: Side) -> Place {
-  if side == 0 { :outside } else { :room("R{side}") }
-}
-
 fn whole(number: Int) -> Thousandths { Thousandths.units(number * 1000) }
 
 test "the pressures are those at which a plain model settles" (
@@ -88,7 +84,7 @@ test "the pressures are those at which a plain model settles" (
   doors = links.filter(((a, b, _)) => a != b)
   var sheet = Worksheet.new()
   for at, flows in rooms {
-    name = "R{at + 1}"
+    name = side_name(at + 1)
     sheet.rooms.push(Room { name, supply: whole(flows.supply), exhaust: whole(flows.exhaust) })
     sheet.hoods.push(Hood {
       name,
@@ -101,8 +97,8 @@ test "the pressures are those at which a plain model settles" (
   for at, (a, b, leakage) in doors {
     sheet.doors.push(Door {
       name: "D{at}",
-      from: numbered(a),
-      to: numbered(b),
+      from: side_place(a),
+      to: side_place(b),
       leakage: whole(leakage),
       is_required: true,
     })
@@ -111,7 +107,7 @@ test "the pressures are those at which a plain model settles" (
   for case, pressures in solve(sheet) {
     surpluses = rooms.map(room => Int(room.supply) - room.exhaust - [room.closed, room.open][case])
     for side, settled in settled_pressures(surpluses, doors) {
-      exact = pressures.at(numbered(side))
+      exact = pressures.at(side_place(side))
       expect (exact is none) == (settled is none)
       if exact is some(found) and settled is some(expected) {
         expect found.numerator.divide_to_float(found.denominator) is some(pascals)

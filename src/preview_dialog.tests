@@ -1,7 +1,7 @@
 import ./model { Model, thousandths_text }
 import ./plans { Plan, Quantity, Steps }
 import ./samples { building, clean_room, limited_wing, suite, wing }
-import ./screen { Screen, backspace, clear, down, escape, home, right }
+import ./screen { Screen, backspace, clear, down, escape, home, paste, right }
 import ./supply_model { works_text }
 import ./worksheet { Thousandths, Worksheet }
 
@@ -173,12 +173,8 @@ test "a step goes on from the preview, and an entry starts afresh" {
 }
 
 test "a stepped number can be edited, but a scroll or a paste doesn't add to it" {
-  (keys, supply) = each(
-    ("{backspace}5", "295"),
-    ("{right}.5", "290.5"),
-    ("{down}25", "25"),
-    ("\x1b[200~25\x1b[201~", "25"),
-  )
+  (keys, supply) =
+    each(("{backspace}5", "295"), ("{right}.5", "290.5"), ("{down}25", "25"), (paste("25"), "25"))
 
   var screen = Screen.new(wing())
   expect screen.press("{down}p[{keys}").contains("Supply: 300 → {supply} L/s")

@@ -1,8 +1,6 @@
 import ./model as plain { Model, hood_total, is_open, limit_text, surplus, thousandths_text }
 import ./plans { Plan, side_name }
-import ./samples { building, limited_wing, wing }
-
-const wing_report: [u8] = embed "../examples/wing-report.txt"
+import ./samples { building, limited_wing, wing, wing_report }
 
 test "the example's report is as published" {
   expect text(Assessment.of(wing())) == wing_report.utf8_lossy()

@@ -4,6 +4,7 @@ import ./worksheet { Amount, Door, Place, Room, Worksheet }
 // A corridor with two laboratories, and a store that has no door. Air leaves Chemistry by D-101
 // when both of its hoods are closed.
 pub const wing_json: [u8] = embed "../examples/wing.json"
+pub const wing_report: [u8] = embed "../examples/wing-report.txt"
 
 pub fn wing() -> Worksheet {
   Worksheet.from_json(wing_json) catch _ { panic("the example is valid") }

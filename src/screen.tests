@@ -12,7 +12,11 @@ pub const escape = "\x1b"
 pub const back_tab = "\x1b[Z"
 pub const backspace = "\x7f"
 pub const ctrl_h = "\x08"
+pub const ctrl_c = "\x03"
 pub const clear = "\x15"
+
+// On the Rooms page, these keys add a room named Office.
+pub const add_office = "rOffice\r10\r5\r"
 
 pub fn paste(text: Str) -> Text { "\x1b[200~{text}\x1b[201~" }
 
