@@ -16,6 +16,8 @@ with Env = FakeEnv { vars: Map(), arguments: ["wing.json"] },
   Stdout, Console = FakeStdout.new(),
   Terminal = FakeTerminal.new()
 
+// The terminal
+
 test "q quits, and the terminal is put back" {
   // If the q were lost, the program would rightly keep running.
   run_as_written()
@@ -42,11 +44,30 @@ test "it says so if there's no terminal" {
   expect main() == 1 and Log.lines.any(line => line.contains("can't use the terminal"))
 }
 
+// Opening a worksheet
+
+test "a link to a worksheet in the same folder opens" {
+  run_as_written()
+  Fs.files["real.json"] = copy wing_json
+  file_details.make_symlink("real.json", "wing.json")
+  Stdin.after(1s, "q")
+  expect main() == 0 and Stdout.out.contains("Chemistry")
+}
+
 test "a file that isn't a worksheet is reported and left alone" {
   contents = each("", "shopping list", `{"rooms":[]}`)
   Fs.files["wing.json"] = copy contents.bytes
   Stdin.after(1s, "q")
   expect main() == 1 and Fs.files["wing.json"] == contents.bytes
+}
+
+test "a file with a limit on an either-way door isn't opened, and is left alone" {
+  run_as_written()
+  contents = wing_json.replace(`"leakage": 50`, `"leakage": 50, "least_pa": 1`)
+  Fs.files["wing.json"] = contents
+  Stdin.after(1s, "q")
+  expect main() == 1 and Fs.files["wing.json"] == contents
+  expect Log.lines.any(line => line.contains("isn't a valid worksheet: Door Entrance"))
 }
 
 test "a pipe, a device or a folder is refused as the worksheet, even through a link" {
@@ -64,33 +85,7 @@ test "a pipe, a device or a folder is refused as the worksheet, even through a l
   expect Log.lines.any(line => line.contains("isn't an ordinary file"))
 }
 
-test "a link to a worksheet in the same folder opens" {
-  run_as_written()
-  Fs.files["real.json"] = copy wing_json
-  file_details.make_symlink("real.json", "wing.json")
-  Stdin.after(1s, "q")
-  expect main() == 0 and Stdout.out.contains("Chemistry")
-}
-
-test "a file with a limit on an either-way door isn't opened, and is left alone" {
-  run_as_written()
-  contents = wing_json.replace(`"leakage": 50`, `"leakage": 50, "least_pa": 1`)
-  Fs.files["wing.json"] = contents
-  Stdin.after(1s, "q")
-  expect main() == 1 and Fs.files["wing.json"] == contents
-  expect Log.lines.any(line => line.contains("isn't a valid worksheet: Door Entrance"))
-}
-
-test "the report is of the worksheet as it stands" {
-  run_as_written()
-  Fs.files["wing.json"] = copy wing_json
-  Stdin.after(1s, "{add_office}sq")
-  expect main() == 0
-
-  saved = Worksheet.from_json(Fs.files["wing.json"])
-  expect saved.rooms[4].name == "Office"
-  expect Fs.files["wing-report.txt"] == report.text(Assessment.of(saved)).bytes
-}
+// Saving the worksheet
 
 test "limits and a supply from the preview are there when the file is opened again" {
   run_as_written()
@@ -111,35 +106,6 @@ test "a reference is in neither file, and the next run starts against outside" {
   first_run = Stdout.out.size
   Stdin.after(3s, "q")
   expect main() == 0 and Stdout.out[first_run..].contains("Pressure +7.40 Pa against outside")
-}
-
-test "the report never replaces the worksheet" {
-  run_as_written()
-  Env.arguments = ["wing.json", "--report", each("wing.json", "./wing.json")]
-  Fs.files["wing.json"] = copy wing_json
-  Stdin.after(1s, "s")
-  Stdin.after(2s, "q")
-  expect main() == 0 and Fs.files["wing.json"] == wing_json
-  expect Stdout.out.contains("it would replace the worksheet")
-}
-
-test "the report doesn't take the place of a worksheet that has no file yet" {
-  run_as_written()
-  Env.arguments = ["wing.json", "--report", each("wing.json", "./wing.json")]
-  Stdin.after(1s, "s")
-  Stdin.after(2s, "{add_office}q")
-  expect main() == 0 and Stdout.out.contains("it would replace the worksheet")
-  expect Worksheet.from_json(Fs.files["wing.json"]).rooms[0].name == "Office"
-}
-
-test "the report doesn't take a new worksheet's place through a link" {
-  run_as_written()
-  Env.arguments = ["wing.json", "--report", "report.txt"]
-  file_details.make_symlink("wing.json", "report.txt")
-  Stdin.after(1s, "s")
-  Stdin.after(2s, "{add_office}q")
-  expect main() == 0
-  expect Worksheet.from_json(Fs.files["wing.json"]).rooms[0].name == "Office"
 }
 
 test "work that can't be saved is flagged at once, and printed at the end" {
@@ -172,6 +138,48 @@ test "a signal or Ctrl-C doesn't lose what's waiting to be saved" {
   expect Worksheet.from_json(Fs.files["wing.json"]).rooms[0].name == "Office"
 }
 
+// Saving the report
+
+test "the report is of the worksheet as it stands" {
+  run_as_written()
+  Fs.files["wing.json"] = copy wing_json
+  Stdin.after(1s, "{add_office}sq")
+  expect main() == 0
+
+  saved = Worksheet.from_json(Fs.files["wing.json"])
+  expect saved.rooms[4].name == "Office"
+  expect Fs.files["wing-report.txt"] == report.text(Assessment.of(saved)).bytes
+}
+
+test "the report never replaces the worksheet" {
+  run_as_written()
+  Env.arguments = ["wing.json", "--report", each("wing.json", "./wing.json")]
+  Fs.files["wing.json"] = copy wing_json
+  Stdin.after(1s, "s")
+  Stdin.after(2s, "q")
+  expect main() == 0 and Fs.files["wing.json"] == wing_json
+  expect Stdout.out.contains("it would replace the worksheet")
+}
+
+test "the report doesn't take the place of a worksheet that has no file yet" {
+  run_as_written()
+  Env.arguments = ["wing.json", "--report", each("wing.json", "./wing.json")]
+  Stdin.after(1s, "s")
+  Stdin.after(2s, "{add_office}q")
+  expect main() == 0 and Stdout.out.contains("it would replace the worksheet")
+  expect Worksheet.from_json(Fs.files["wing.json"]).rooms[0].name == "Office"
+}
+
+test "the report doesn't take a new worksheet's place through a link" {
+  run_as_written()
+  Env.arguments = ["wing.json", "--report", "report.txt"]
+  file_details.make_symlink("wing.json", "report.txt")
+  Stdin.after(1s, "s")
+  Stdin.after(2s, "{add_office}q")
+  expect main() == 0
+  expect Worksheet.from_json(Fs.files["wing.json"]).rooms[0].name == "Office"
+}
+
 test "the report doesn't replace another building's worksheet" {
   run_as_written()
   name = each("b.json", "link.txt")
@@ -185,7 +193,8 @@ test "the report doesn't replace another building's worksheet" {
   expect Stdout.out.contains("The report wasn't saved") and Stdout.out.contains(name)
 }
 
-// Keys that are pressed during a solve arrive together, as these do.
+// Keys that arrive together, as those pressed during a solve do
+
 test "Esc discards a preview when a step and Enter are waiting behind it" {
   run_as_written()
   Fs.files["wing.json"] = copy wing_json
