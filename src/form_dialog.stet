@@ -3,8 +3,9 @@ import extra/term_ui as ui
 import extra/tui { Style }
 import ./app { App }
 import ./caption
+import ./choice { Choice }
 import ./esc_key
-import ./form { Choice, Form }
+import ./form { Form }
 import ./widgets
 
 const no_match = "(no match)"
