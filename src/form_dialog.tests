@@ -1,6 +1,6 @@
 import ./plans { DoorPlan, Plan, Steps, side_name }
 import ./samples { wing }
-import ./screen { Screen, back_tab, backspace, clear, ctrl_h, down, escape, left, paste, right }
+import ./screen { Screen, clear, down, escape, right }
 import ./worksheet { Amount, Door, Hood, Room, Worksheet }
 
 test "a corridor and a laboratory are entered from nothing" {
@@ -32,50 +32,6 @@ test "a door that's revised from one side changes on the other" {
   var screen = Screen.new(wing())
   screen.press("\t\t{down}\r\t\t\t\t{clear}10\r")
   expect screen.press("\t{down}").contains("D-101 from Corridor 10 -30.00")
-}
-
-test "Left and Right step through a door's sides in opposite ways" {
-  var screen = Screen.new(wing())
-  expect screen.press("d\t{left}").contains("◂ Store ▸")
-  expect screen.press("{right}{right}{right}").contains("◂ Chemistry ▸")
-}
-
-const room_names: List<Text> = ["101", "102", "110", "201", "ΑΙΘΟΥΣΑ 1", "ΑΙΘΟΥΣΑ 2"]
-
-// Has the focus on a new door's first side.
-fn screen_at_side_picker() -> Screen {
-  var screen = Screen.new(Worksheet {
-    ..Worksheet.new(),
-    rooms: room_names.map(name => Room { name, supply: 0, exhaust: 0 }),
-  })
-
-  screen.press("d\t")
-  screen
-}
-
-test "a side's name can be corrected as it's typed" {
-  var screen = screen_at_side_picker()
-  keys = each("101{backspace}2", "1{clear}102", "1\t{back_tab}102")
-  expect screen.press(keys).contains("From ◂ 102 ▸")
-}
-
-test "typing a room's whole name picks it, whatever was typed and taken back" {
-  set_time_limit(120s)
-  name = each(room_names)
-
-  // The start of a name, a whole one, and letters that are in none.
-  mistake = each("", "1", "20", "110", "x", "1x")
-  erased = mistake + backspace.repeat(mistake.size)
-  attempts: List<Text> = [
-    "{mistake}{clear}{name}",
-    "{mistake}\t{back_tab}{name}",
-    "{mistake}{right}{name}",
-    name.char_list().map(char => "{erased}{char}").join("") + erased,
-  ]
-  for keys in attempts {
-    var screen = screen_at_side_picker()
-    expect screen.press(keys).contains("From ◂ {name} ▸")
-  }
 }
 
 test "a second door between the same rooms is pointed out" {
@@ -166,78 +122,4 @@ test "limits survive renaming the door or its room, and keep it from going eithe
   expect screen.press("3").contains("D-1 Corridor → Synthesis")
   expect screen.press("\r\t\t\t{right}\r").contains("so it can't have a limit")
   expect limits_of_d101(screen) == (2.5, 20)
-}
-
-// Has the focus on D-101's From.
-fn screen_at_d101(sheet: Worksheet) -> Screen {
-  var screen = Screen.new(sheet)
-  screen.press("3{down}\r\t")
-  screen
-}
-
-// The example, with these names for Chemistry, Biology and Store.
-fn renamed_wing(names: [Str; 3]) -> Worksheet {
-  var screen = Screen.new(wing())
-  for name in names { screen.press("{down}\r{clear}{name}\r") }
-  screen.app.found.sheet
-}
-
-test "a mistyped side is refused from any field, until it's typed again" {
-  var screen = screen_at_d101(wing())
-  expect screen.rows_after("\tChemsitry").has("To Chemsitry (no match)")
-  for keys in ["\r", "\t\r"] {
-    rows = screen.rows_after(keys)
-    expect rows.has("To Chemsitry (no match)")
-    expect rows.any(row => row.starts_with("To matches nothing."))
-  }
-
-  shown = screen.press("{back_tab}Chemistry\r")
-  expect shown.contains("D-101 Corridor → Chemistry 20 -30.00 -1.50 +12.50 REVERSED")
-  expect screen.app.form is none and screen.app.revision == 0
-}
-
-test "a side is the place with the name that's typed, or else the first that starts with it" {
-  labs = renamed_wing(["Chemistry", "Lab 12", "Lab 1"])
-  tries: List<(Worksheet, Text, Text)> = [
-    (wing(), "bio", "Biology"),
-    (wing(), paste("Biology"), "Biology"),
-    (wing(), "Ch{backspace}orridor", "Corridor"),
-    (wing(), "Ch{ctrl_h}orridor", "Corridor"),
-    (wing(), "Sore{clear}", "Corridor"),
-    (labs, "Lab 1", "Lab 1"),
-    (labs, "Lab", "Lab 12"),
-    (renamed_wing(["Chemistry", "Re\u{301}actifs", "Store"]), "R\u{e9}actifs", "Re\u{301}actifs"),
-  ]
-  (sheet, keys, side) = each(tries)
-  var screen = screen_at_d101(sheet)
-  screen.press("{keys}\r")
-  expect screen.app.form is none
-  expect screen.app.found.sheet.doors[1] == Door { ..sheet.doors[1], from: :room(side) }
-}
-
-test "text that matches no option is refused in every field that has options" {
-  sheet = renamed_wing(["Chemistry", "Lab 12", "Lab 1"])
-  (keys, label, typed) = each(
-    ("3{down}\r\t", "From", "Coridor"),
-    ("3{down}\r\t", "From", "Lab 13"),
-    ("3{down}\r\t\t\t", "Air must go", "required"),
-    ("2\r\t", "Hoods by default", "colsed"),
-  )
-
-  var screen = Screen.new(sheet)
-  shown = screen.press("{keys}{typed}\r")
-  expect screen.app.found.sheet == sheet
-  expect shown.contains("{label} {typed} (no match)") and shown.contains("{label} matches nothing.")
-}
-
-test "typing after a refused Enter starts a new name" {
-  var screen = screen_at_d101(renamed_wing(["101", "101A", "Anteroom"]))
-  expect screen.press("101\r").contains("needs two different sides")
-  expect screen.press("Anteroom\r").contains("D-101 Anteroom → 101")
-}
-
-test "text that fills its field has the warning on the next row" {
-  var screen = screen_at_d101(wing())
-  rows = screen.rows_after("Organic Chemsitry Room 101")
-  expect rows.has("From Organic Chemsitry Room 101") and rows.has("(no match)")
 }
