@@ -46,6 +46,18 @@ test "a hood that I closed stays closed when its case's default becomes open" {
   expect screen.rows_after("1hFH-4\r9\r1\r2").has("FH-4 Corridor open 9")
 }
 
+test "a hood that's switched back still counts as switched, until that's undone" {
+  var screen = Screen.new(wing())
+  open_by_default = "\r\topen\r"
+  rows = screen.rows_after("2\t{down}  \t\t{open_by_default}")
+  expect rows.has("FH-1 Chemistry open 200") and rows.has("FH-3 Biology open 150")
+  expect rows.has("FH-2 Chemistry closed 60") and rows.has("D-101 Chemistry +110.00 +5.50 ok")
+
+  undone = screen.rows_after("uuu{open_by_default}")
+  expect undone.has("FH-1 Chemistry open 200") and undone.has("FH-3 Biology open 150")
+  expect undone.has("FH-2 Chemistry open 200") and undone.has("D-101 Chemistry +250.00 +12.50 ok")
+}
+
 type HoodNumber = Int where 0 <= it <= 2
 type Change = switch(HoodNumber) | rename(HoodNumber) | set_default(Sash) | reopen
 

@@ -131,6 +131,18 @@ test "text that matches no option is refused in every field that has options" {
   expect shown.contains("{label} {typed} (no match)") and shown.contains("{label} matches nothing.")
 }
 
+test "of several mistakes, the refusal names the first that's left" {
+  var screen = screen_at_from(wing(), "D-101")
+  rows = screen.rows_after("Sore\tBoi\t\tx")
+  expect rows.has("From Sore (no match)") and rows.has("To Boi (no match)")
+  expect screen.press("\r").contains("From matches nothing.")
+  expect screen.rows_after("{back_tab.repeat(3)}{left}").has("From ◂ Outside ▸")
+  expect screen.press("\r").contains("To matches nothing.")
+  expect screen.rows_after("\t{right}").has("To ◂ Biology ▸")
+  expect screen.press("\r").contains("Leakage (L/s per Pa) needs a number")
+  expect screen.app.found.sheet == wing() and screen.app.revision == 0
+}
+
 test "text that fills its field has the warning on the next row" {
   var screen = screen_at_from(wing(), "D-101")
   rows = screen.rows_after("Organic Chemsitry Room 101")

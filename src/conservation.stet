@@ -1,7 +1,7 @@
 // Proofs that the building as a whole neither loses air nor makes any. They would fail if a hood or
 // a door could be counted twice, or not at all.
 import ./pressures { Pressures }
-import ./worksheet { Case, Door, Hood, Place, Room, Worksheet }
+import ./worksheet { Case, Door, Place, Room, Worksheet }
 
 // All of the supplies, less all of the exhausts and hoods, whichever rooms those are in.
 pub spec fn building_surplus(sheet: Worksheet, case: Case) -> Int {

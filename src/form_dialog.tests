@@ -1,6 +1,6 @@
 import ./plans { DoorPlan, Plan, Steps, side_name }
 import ./samples { wing }
-import ./screen { Screen, clear, down, escape, right }
+import ./screen { Screen, clear, down, escape, home, right }
 import ./worksheet { Amount, Door, Hood, Room, Worksheet }
 
 test "a corridor and a laboratory are entered from nothing" {
@@ -18,6 +18,24 @@ test "a corridor and a laboratory are entered from nothing" {
     Door { name: "Entry", from: :outside, to: :room("Hall"), leakage: 50, is_required: false },
     Door { name: "D1", from: :room("Hall"), to: :room("Lab"), leakage: 12.5, is_required: true },
   ]
+}
+
+test "each field of a door's form sets its own part of the door, and shows it again" {
+  var screen = Screen.new(wing())
+  rows = screen.rows_after("3{down}{down}\r{clear}Hatch\tBiology\tOutside\t\t{clear}8\t1\t30\r")
+  expect rows.has("Hatch Biology → Outside 8 -170.00 -21.25 -7.50 REVERSED")
+  expect rows.has("Limits in Pa: least 1, greatest 30")
+
+  given: List<Text> = [
+    "Name Hatch",
+    "From ◂ Biology ▸",
+    "To ◂ Outside ▸",
+    "Air must go ◂ From → To ▸",
+    "Leakage (L/s per Pa) 8",
+    "Least Pa 1",
+    "Greatest Pa 30",
+  ]
+  expect screen.rows_after("\r").filter(row => given.has(row)) == given
 }
 
 test "a mistake stays in the form to be mended, and changes nothing" {
@@ -44,6 +62,17 @@ test "a second door is pointed out after another pair, and from another room" {
   var screen = Screen.new(wing())
   screen.press(each("dD-8\rche\rcor\r\r5\r", down.repeat(3)))
   expect screen.press("dD-9\rbio\rcor\r\r5\r").contains("D-102 and D-9 join the same places.")
+}
+
+test "of three doors, the notice names the first and the new one, and a panel the first two" {
+  var screen = Screen.new(wing())
+  screen.press("{down}{down}dD-8\tBiology\tCorridor\t\t5\r")
+  rows = screen.rows_after("dD-9\tCorridor\tBiology\t\t5\r")
+  expect rows.has("D-102 and D-9 join the same places. Both count.")
+
+  in_panel = "D-102 and D-8 join the same places. Both count."
+  expect rows.has(in_panel) and screen.rows_after(home).has(in_panel)
+  expect not screen.press(down).contains("join the same places")
 }
 
 test "an entered door is pointed out exactly when another joins the same places" (

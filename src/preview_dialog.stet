@@ -9,7 +9,7 @@ import ./form { BadAmount }
 import ./preview { Preview }
 import ./supply_field { BadChange, SupplyField }
 import ./widgets { Row, name_column, number_column, row_table }
-import ./wording { amount, solved, thousandths }
+import ./wording { amount, solved }
 import ./worksheet { Amount, Place }
 
 // Each key, and the L/s that it adds.

@@ -158,6 +158,16 @@ test "a change that goes too far can't be applied, and a sign alone changes noth
   expect screen.app.found.sheet == wing() and screen.app.revision == 0
 }
 
+test "a step after a refused entry goes on from the last supply that wasn't refused" {
+  var screen = Screen.new(wing())
+  refused = screen.rows_after("{down}p-301")
+  expect refused.has("That would take the supply below 0.") and refused.has("Supply: 300 → 270 L/s")
+  stepped = screen.press("]")
+  expect not stepped.contains("below 0") and stepped.contains("Supply: 300 → 280 L/s")
+  screen.press("\r")
+  expect screen.app.found.sheet.rooms[1].supply == 280
+}
+
 test "a step goes on from the preview, and an entry starts afresh" {
   var screen = Screen.new(wing())
   screen.press("{down}p")

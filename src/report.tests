@@ -1,6 +1,7 @@
 import ./model as plain { Model, hood_total, is_open, limit_text, surplus, thousandths_text }
 import ./plans { Plan, side_name }
 import ./samples { building, limited_wing, wing, wing_report }
+import ./worksheet { Case }
 
 test "the example's report is as published" {
   expect text(Assessment.of(wing())) == wing_report.utf8_lossy()
@@ -27,6 +28,24 @@ test "the findings name each case that's outside a limit, even if the door rever
     "D-101 (Corridor → Chemistry) reverses in: All closed",
     "D-101 (Corridor → Chemistry) is too low, under 6 Pa, in: FH-1 only",
     "D-101 (Corridor → Chemistry) is too high, over 12 Pa, in: All open",
+  ]
+}
+
+test "a door that fails in all four ways has its findings in a fixed order, whatever the cases' is" {
+  var sheet = limited_wing(6, 6.5)
+  sheet.hoods[1].open_flow = 90
+  sheet.cases.push(Case {
+    name: "FH-2 only",
+    other_hoods: :closed,
+    hoods: Map.of_pairs([("FH-2", :open)]),
+  })
+
+  expect findings(Assessment.of(sheet)).lines() == [
+    "D-101 (Corridor → Chemistry) reverses in: All closed",
+    "D-101 (Corridor → Chemistry) has no flow in: FH-2 only",
+    "D-101 (Corridor → Chemistry) is too low, under 6 Pa, in: FH-1 only",
+    "D-101 (Corridor → Chemistry) is too high, over 6.5 Pa, in: All open",
+    "Store has no leakage path to outside, so its pressure is unknown.",
   ]
 }
 

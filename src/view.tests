@@ -11,6 +11,18 @@ test "the report on the screen follows each change, and its undoing" {
   expect screen.press("u").contains(finding)
 }
 
+test "each page has its own hints, and z isn't offered away from the rooms" {
+  (page, own) = each(
+    ("2", "a add case Space open or close hood Enter edit x remove"),
+    ("3", "↑↓ select Enter edit x remove"),
+    ("4", "↑↓ scroll PgUp/PgDn page"),
+  )
+
+  var screen = Screen.new(wing())
+  expect screen.press(page).lines().last_items(2)
+    == [own, "Tab next list c next case u undo s save report q quit"]
+}
+
 // Single keys, and whole entries, which single keys would seldom finish.
 const moves: List<Text> = [
   "1",
@@ -106,4 +118,16 @@ test "every list can be emptied from its end, and filled again by undoing" {
   expect not screen.press("x").contains("Removed")
   screen.press("u".repeat(rows))
   expect screen.app.found.sheet == wing()
+}
+
+test "Enter and x do nothing in an empty list" {
+  var screen = Screen.new(wing())
+  screen.press(down.repeat(3))  // Store has no hoods and no doors.
+  for _ in 0..2 {
+    before = screen.press("\t")
+    expect screen.press("\r") == before and screen.app.form is none
+    expect screen.press("x") == before
+  }
+
+  expect screen.app.found.sheet == wing() and screen.app.revision == 0
 }
