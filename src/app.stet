@@ -1,7 +1,8 @@
 // The state of the interface, and what the user can do to it.
+import ./amount_entry { BadAmount }
 import ./assessment { Assessment }
 import ./edits { Entry, Target }
-import ./form { BadAmount, Form, NoMatch }
+import ./form { Form, NoMatch }
 import ./fraction { Fraction }
 import ./leak_paths { vented_places }
 import ./pressures { Pressures }

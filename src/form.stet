@@ -1,9 +1,10 @@
 // A record as it's being typed, before it's known to be valid.
 import unicode
+import ./amount_entry { read_amount }
 import ./choice { Choice }
 import ./edits { Entry }
 import ./wording
-import ./worksheet { Amount, Case, Door, Hood, Place, Room, Sash, Thousandths, Worksheet }
+import ./worksheet { Amount, Case, Door, Hood, Place, Room, Sash, Worksheet }
 
 pub type Input = text(Text) | choice(Choice)
 pub data Field { label: Text, input: Input, is_optional: Bool = false }
@@ -12,21 +13,10 @@ pub data Field { label: Text, input: Input, is_optional: Bool = false }
 // the worksheet, or none if it's new.
 pub data Form { original: Entry, at: Size?, title: Text, fields: List<Field>, error: Text = "" }
 
-pub data BadAmount { label: Text }
-
-pub fn BadAmount.message(self) -> Text {
-  "{@label} needs a number of 0 or more, with up to 3 decimals."
-}
-
 pub data NoMatch { label: Text }
 
 pub fn NoMatch.message(self) -> Text {
   "{@label} matches nothing. Correct it, or pick with Left or Right."
-}
-
-pub fn read_amount(label: Str, typed: Str) -> Amount {
-  number = Thousandths.read(unicode.trim(typed)) else fail BadAmount { label }
-  Amount.of(number) else fail BadAmount { label }
 }
 
 fn choice_field(label: Str, take options: List<Text>, selected: Size) -> Field {

@@ -1,11 +1,11 @@
 // The dialog that tries another supply, and compares every door before and after.
 import extra/term_ui as ui
 import extra/tui
+import ./amount_entry { BadAmount }
 import ./app { App }
 import ./assessment { Assessment }
 import ./caption
 import ./esc_key
-import ./form { BadAmount }
 import ./preview { Preview }
 import ./supply_field { BadChange, SupplyField }
 import ./widgets { Row, name_column, number_column, row_table }

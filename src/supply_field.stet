@@ -1,6 +1,7 @@
 // What's typed in the preview: a new supply, or a change to the worksheet's.
 import decimal
 import unicode
+import ./amount_entry { read_amount }
 import ./form
 import ./wording { thousandths }
 import ./worksheet { Amount, Thousandths }
@@ -38,7 +39,7 @@ pub fn SupplyField.read(self, current: Amount) -> Amount {
   entry = unicode.trim(@text)
   if entry is "" | "+" | "-" { return current }
   is_change = entry.starts_with("+") or entry.starts_with("-")
-  if is_change { changed(current, entry) } else { form.read_amount("Supply", @text) }
+  if is_change { changed(current, entry) } else { read_amount("Supply", @text) }
 }
 
 fn changed(current: Amount, entry: Str) -> Amount {
