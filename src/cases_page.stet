@@ -1,8 +1,8 @@
 // The operating cases: which hoods are open in the selected one, and where the air goes.
 import extra/term_ui as ui
 import ./app { App }
-import ./edits { Target }
-import ./widgets { Row, name_column, number_column, row_table }
+import ./record_list
+import ./widgets { Row, name_column, number_column }
 import ./wording { amount }
 import ./worksheet { Case }
 
@@ -30,14 +30,12 @@ pub fn show(edit app: App) {
 }
 
 fn case_list(edit app: App) {
-  ui.panel("Cases", width: :percent(28), () => {
-    count = app.found.cases.size
-    app.cursor.case =
-      row_table("cases", [name_column("  Case")], count, app.cursor.case, at => case_row(app, at))
-    if count > 0 {
-      widgets.record_keys(edit app, Target { kind: :case, at: app.cursor.case })
-    }
-  })
+  columns = [name_column("  Case")]
+  ui.panel(
+    "Cases",
+    width: :percent(28),
+    () => record_list.show(edit app, :cases, columns, case_row),
+  )
 }
 
 fn case_row(app: App, at: Size) -> Row {
@@ -52,34 +50,30 @@ fn case_row(app: App, at: Size) -> Row {
 
 fn hood_panel(edit app: App) {
   columns = [name_column("Hood"), name_column("Room"), number_column("Sash"), number_column("L/s")]
-  count = app.found.sheet.hoods.size
   ui.panel("Hoods in this case", height: :fill, () => {
-    app.cursor.hood = row_table("case hoods", columns, count, app.cursor.hood, at => {
-      hood = app.found.sheet.hoods[at]
-      case = app.found.sheet.cases[app.cursor.case]
-      Row {
-        names: [:name(hood.name), :name(hood.room)],
-        figures: [case.sash(hood).name, amount(hood.flow(case))],
-      }
-    })
-
-    if count > 0 and ui.is_pressed(:char(' ')) { app.toggle_hood(app.cursor.case, app.cursor.hood) }
-    if count > 0 {
-      widgets.record_keys(edit app, Target { kind: :hood, at: app.cursor.hood })
+    record_list.show(edit app, :hoods_in_case, columns, hood_row)
+    if not app.found.sheet.hoods.is_empty() and ui.is_pressed(:char(' ')) {
+      app.toggle_hood(app.cursor.case, app.cursor.hood)
     }
   })
 }
 
-fn door_panel(edit app: App) {
-  count = app.found.sheet.doors.size
-  ui.panel("Doors in this case", height: :fill, () => {
-    columns = widgets.crossing_columns("Door")
-    app.cursor.door = row_table("case doors", columns, count, app.cursor.door, at => {
-      widgets.crossing_row(app.found.sheet.doors[at].name, app.found.value, at, app.cursor.case)
-    })
+fn hood_row(app: App, at: Size) -> Row {
+  hood = app.found.sheet.hoods[at]
+  case = app.found.sheet.cases[app.cursor.case]
+  Row {
+    names: [:name(hood.name), :name(hood.room)],
+    figures: [case.sash(hood).name, amount(hood.flow(case))],
+  }
+}
 
-    if count > 0 {
-      widgets.record_keys(edit app, Target { kind: :door, at: app.cursor.door })
-    }
+fn door_panel(edit app: App) {
+  columns = widgets.crossing_columns("Door")
+  ui.panel("Doors in this case", height: :fill, () => {
+    record_list.show(edit app, :doors_in_case, columns, door_row)
   })
+}
+
+fn door_row(app: App, at: Size) -> Row {
+  widgets.crossing_row(app.found.sheet.doors[at].name, app.found.value, at, app.cursor.case)
 }

@@ -1,16 +1,14 @@
 // Every door's verdict, and the selected door's limits, and its flow and difference in each case.
 import extra/term_ui as ui
 import ./app { App }
-import ./assessment { Assessment }
-import ./edits { Target }
+import ./record_list
 import ./widgets { Row, name_column, number_column, row_table, verdict_style }
 import ./wording { amount, arrow, limit, solved }
 
 pub fn show(edit app: App) {
   claim app.counts_changes_since(old app)
 
-  count = app.found.sheet.doors.size
-  if count == 0 {
+  if app.found.sheet.doors.is_empty() {
     return widgets.empty_panel("No doors", "Press 1 for the rooms, and then d to add a door.")
   }
 
@@ -23,17 +21,14 @@ pub fn show(edit app: App) {
     number_column("Result"),
   ]
   ui.panel("Doors over all cases", height: :weighted(3), () => {
-    app.cursor.door = row_table("all doors", columns, count, app.cursor.door, at => {
-      door_row(app.found.value, at)
-    })
-
-    widgets.record_keys(edit app, Target { kind: :door, at: app.cursor.door })
+    record_list.show(edit app, :all_doors, columns, door_row)
   })
 
   case_panel(edit app)
 }
 
-fn door_row(found: Assessment, at: Size) -> Row {
+fn door_row(app: App, at: Size) -> Row {
+  found = app.found.value
   door = found.sheet.doors[at]
   verdict = found.verdicts[at]
   least = solved(found.least_flow(at))

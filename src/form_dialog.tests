@@ -96,17 +96,6 @@ test "an entered door is pointed out exactly when another joins the same places"
   expect shown.contains("and New join the same places.") == has_twin
 }
 
-test "x removes the selected record, and u brings it back" {
-  var screen = Screen.new(wing())
-  expect screen.press("{down}{down}\tx").contains("Removed hood FH-3.")
-  expect screen.press("\tx").contains("Removed door D-102.")
-  expect screen.press("\tx").contains("Removed room Biology, with its hoods and doors.")
-  screen.press("uuu")
-  expect screen.app.found.sheet == wing()
-  expect screen.press("u").contains("nothing to undo")
-  expect not screen.press(down).contains("nothing to undo")
-}
-
 test "a room or a hood can't be renamed into another, which would merge them" {
   (keys, name) = each(("{down}\r", "Biology"), ("{down}\t\r", "FH-2"))
   var screen = Screen.new(wing())

@@ -2,8 +2,8 @@
 import extra/term_ui as ui
 import ./app { App }
 import ./caption
-import ./edits { Target }
-import ./widgets { Row, name_column, number_column, positions_where, row_table, verdict_style }
+import ./record_list
+import ./widgets { Row, name_column, number_column, verdict_style }
 import ./wording { amount, solved, thousandths, twin_warning }
 import ./worksheet { Door, Hood, Place, Room }
 
@@ -24,8 +24,8 @@ pub fn show(edit app: App) {
       room = app.found.sheet.rooms.get(app.cursor.room)
         else return widgets.empty_panel("Getting started", welcome)
       air_panel(app, room)
-      hood_panel(edit app, room)
-      door_panel(edit app, room)
+      hood_panel(edit app)
+      door_panel(edit app)
     })
   })
 
@@ -58,15 +58,14 @@ fn page_keys(edit app: App) {
 }
 
 fn room_list(edit app: App) {
+  columns = [name_column("  Room"), number_column("Pa")]
+
   // At 80 columns, this just holds a shortened name of wide characters beside "unknown".
-  ui.panel("Rooms", width: :percent(30), () => {
-    columns = [name_column("  Room"), number_column("Pa")]
-    count = app.found.sheet.rooms.size
-    app.cursor.room = row_table("rooms", columns, count, app.cursor.room, at => room_row(app, at))
-    if count > 0 {
-      widgets.record_keys(edit app, Target { kind: :room, at: app.cursor.room })
-    }
-  })
+  ui.panel(
+    "Rooms",
+    width: :percent(30),
+    () => record_list.show(edit app, :rooms, columns, room_row),
+  )
 }
 
 fn room_row(app: App, at: Size) -> Row {
@@ -132,32 +131,30 @@ fn twin_doors(doors: [Door], place: Place) -> (Text, Text)? {
   none
 }
 
-fn hood_panel(edit app: App, room: Room) {
-  hoods = positions_where(app.found.sheet.hoods, hood => hood.room == room.name)
+fn hood_panel(edit app: App) {
   columns = [
     name_column("Hood"),
     number_column("Open L/s"),
     number_column("Closed L/s"),
     number_column("This case"),
   ]
-  ui.panel("Hoods", height: :fill, () => {
-    app.cursor.room_hood = row_table("hoods", columns, hoods.size, app.cursor.room_hood, row => {
-      hood = app.found.sheet.hoods[hoods[row]]
-      sash = app.found.sheet.cases.get(app.cursor.case)?.sash(hood).name else ""
-      Row {
-        names: [:name(hood.name)],
-        figures: [amount(hood.open_flow), amount(hood.closed_flow), sash],
-      }
-    })
-
-    if hoods.get(app.cursor.room_hood) is some(at) {
-      widgets.record_keys(edit app, Target { kind: :hood, at })
-    }
-  })
+  ui.panel(
+    "Hoods",
+    height: :fill,
+    () => record_list.show(edit app, :hoods_of_room, columns, hood_row),
+  )
 }
 
-fn door_panel(edit app: App, room: Room) {
-  doors = positions_where(app.found.sheet.doors, door => door.touches(room.place()))
+fn hood_row(app: App, at: Size) -> Row {
+  hood = app.found.sheet.hoods[at]
+  sash = app.found.sheet.cases.get(app.cursor.case)?.sash(hood).name else ""
+  Row {
+    names: [:name(hood.name)],
+    figures: [amount(hood.open_flow), amount(hood.closed_flow), sash],
+  }
+}
+
+fn door_panel(edit app: App) {
   columns = [
     ui.TableColumn { title: "Door", width: :weighted(5) },
     ui.TableColumn { title: "Required way", width: :weighted(7) },
@@ -165,19 +162,16 @@ fn door_panel(edit app: App, room: Room) {
     number_column("L/s in"),
     number_column("All cases"),
   ]
-  ui.panel("Doors", height: :fill, () => {
-    app.cursor.room_door = row_table("doors", columns, doors.size, app.cursor.room_door, row => {
-      door_row(app, room, doors[row])
-    })
-
-    if doors.get(app.cursor.room_door) is some(at) {
-      widgets.record_keys(edit app, Target { kind: :door, at })
-    }
-  })
+  ui.panel(
+    "Doors",
+    height: :fill,
+    () => record_list.show(edit app, :doors_of_room, columns, door_row),
+  )
 }
 
-// The door as it's seen from this room.
-fn door_row(app: App, room: Room, at: Size) -> Row {
+// The door as it's seen from the selected room.
+fn door_row(app: App, at: Size) -> Row {
+  room = app.found.sheet.rooms[app.cursor.room]
   door = app.found.sheet.doors[at]
   verdict = app.found.verdicts[at]
   way = if not door.is_required { "↔" } else if door.to == room.place() { "from" } else { "to" }

@@ -1,10 +1,8 @@
 // Pieces that several pages draw.
 import extra/term_ui as ui
 import extra/tui { Run, Style }
-import ./app { App }
 import ./assessment { Assessment }
 import ./caption { Caption }
-import ./edits { Target }
 import ./spread { Spread }
 import ./verdict { Verdict }
 import ./wording { destination, solved }
@@ -123,19 +121,4 @@ pub fn crossing_row(title: Str, found: Assessment, door: Size, case: Size) -> Ro
 
 pub fn empty_panel(title: Str, advice: Str) {
   ui.panel(title, height: :fill, padding: (1, 1), () => ui.text(advice))
-}
-
-// The keys for the selected record. Call it inside the panel that lists the record.
-pub fn record_keys(edit app: App, target: Target) {
-  if ui.is_pressed(:enter) { app.start_revising(target) }
-  if ui.is_pressed(:char('x')) { app.remove(target) }
-}
-
-pub fn positions_where<T>(items: [T], is_wanted: fn(T) -> Bool) -> List<Size> {
-  var positions = List<Size>()
-  for at, item in items {
-    if is_wanted(item) { positions.push(at) }
-  }
-
-  positions
 }
