@@ -39,13 +39,9 @@ fn case_list(edit app: App) {
 }
 
 fn case_row(app: App, at: Size) -> Row {
-  name = app.found.sheet.cases[at].name
-  is_sound = app.found.failing_doors().all(door => app.found.verdict_in(door, at) is :passes)
-  if is_sound {
-    Row { names: [:marked(" ", name)] }
-  } else {
-    Row { names: [:marked("!", name)], style: widgets.bad }
-  }
+  fails_a_door =
+    app.found.failing_doors().any(door => app.found.verdict_in(door, at) is not :passes)
+  widgets.attention_row(app.found.sheet.cases[at].name, fails_a_door)
 }
 
 fn hood_panel(edit app: App) {

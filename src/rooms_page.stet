@@ -70,12 +70,7 @@ fn room_list(edit app: App) {
 
 fn room_row(app: App, at: Size) -> Row {
   room = app.found.sheet.rooms[at]
-  pressure = solved(app.reading(room))
-  if not app.found.needs_attention(room) {
-    return Row { names: [:marked(" ", room.name)], figures: [pressure] }
-  }
-
-  Row { names: [:marked("!", room.name)], figures: [pressure], style: widgets.bad }
+  widgets.attention_row(room.name, app.found.needs_attention(room), [solved(app.reading(room))])
 }
 
 fn air_panel(app: App, room: Room) {

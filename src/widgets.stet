@@ -75,6 +75,12 @@ pub fn caption_text(content: Caption, style: Style = Style {}, align: ui.Align =
 // The columns of names come first, and then those of numbers and results.
 pub data Row { names: List<Caption>, figures: List<Text> = [], style: Style = Style {} }
 
+// A row that's red and marked "!" if its record needs attention.
+pub fn attention_row(name: Str, needs_attention: Bool, take figures: List<Text> = []) -> Row {
+  (mark, style) = if needs_attention { ("!", bad) } else { (" ", Style {}) }
+  Row { names: [:marked(mark, name)], figures, style }
+}
+
 // Returns the selected row.
 pub fn row_table(
   name: Str,
