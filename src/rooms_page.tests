@@ -188,11 +188,3 @@ test "in a form or the preview, z is typed" {
   var screen = Screen.new(wing())
   expect screen.rows_after(keys).has(row) and screen.app.reference_room() is none
 }
-
-test "z is among the hints, which all fit" {
-  var screen = Screen.new(wing())
-  expect screen.press("").lines().last_items(2) == [
-    "r add room h add hood d add door p preview supply Enter edit x remove",
-    "z zero on room Tab next list c next case u undo s save report q quit",
-  ]
-}

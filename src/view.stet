@@ -8,11 +8,25 @@ import ./preview_dialog
 import ./rooms_page
 import ./widgets
 
-table Page | key: Char | title: Str | hints: Str {
-  rooms    | '1'       | "1 Rooms"  | "r add room, h add hood, d add door, p preview supply, Enter edit, x remove"
-  cases    | '2'       | "2 Cases"  | "a add case, Space open or close hood, Enter edit, x remove"
-  doors    | '3'       | "3 Doors"  | "↑↓ select, Enter edit, x remove"
-  report   | '4'       | "4 Report" | "↑↓ scroll, PgUp/PgDn page"
+table Page | key: Char | title: Str {
+  rooms    | '1'       | "1 Rooms"
+  cases    | '2'       | "2 Cases"
+  doors    | '3'       | "3 Doors"
+  report   | '4'       | "4 Report"
+}
+
+// The two lines of hints. Each has to fit in 80 columns.
+fn Page.hints(self) -> [Text; 2] {
+  common = "Tab next list, c next case, u undo, s save report, q quit"
+  match self {
+    :rooms => [
+      "r add room, h add hood, d add door, p preview supply, Enter edit, x remove",
+      "z zero on room, {common}",
+    ]
+    :cases => ["a add case, Space open or close hood, Enter edit, x remove", common]
+    :doors => ["↑↓ select, Enter edit, x remove", common]
+    :report => ["↑↓ scroll, PgUp/PgDn page", common]
+  }
 }
 
 fn report_page(lines: [Text]) {
@@ -57,11 +71,8 @@ pub fn show(edit app: App) {
   if ui.is_pressed(:char('q')) { ui.quit() }
   if app.save_error is some(reason) { ui.text("Not saved: {reason}", style: widgets.bad) }
   if not app.notice.is_empty() { ui.text(app.notice, style: widgets.doubtful) }
-  widgets.key_hints(page.hints)
+  for line in page.hints() { widgets.key_hints(line) }
 
-  // At 80 columns, the Rooms page's own line is full.
-  overflow = if page is :rooms { "z zero on room, " } else { "" }
-  widgets.key_hints("{overflow}Tab next list, c next case, u undo, s save report, q quit")
   form_dialog.show(edit app)
   preview_dialog.show(edit app)
 }

@@ -11,6 +11,14 @@ test "the report on the screen follows each change, and its undoing" {
   expect screen.press("u").contains(finding)
 }
 
+test "z is among the hints, which all fit" {
+  var screen = Screen.new(wing())
+  expect screen.press("").lines().last_items(2) == [
+    "r add room h add hood d add door p preview supply Enter edit x remove",
+    "z zero on room Tab next list c next case u undo s save report q quit",
+  ]
+}
+
 test "each page has its own hints, and z isn't offered away from the rooms" {
   (page, own) = each(
     ("2", "a add case Space open or close hood Enter edit x remove"),
