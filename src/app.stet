@@ -37,7 +37,7 @@ pub type App {
   // The position of the room that the screen is zeroed on. It's only a way of looking, so it's in
   // neither the worksheet nor the history.
   reference: Size? = none,
-  pub supply_field: SupplyField = SupplyField {},
+  pub supply_field: SupplyField = SupplyField.new(),
   pub cursor: Cursor = Cursor {},
   pub form: Form? = none,
   // What the last key did, if that isn't plain to see.
@@ -273,7 +273,7 @@ pub fn App.start_preview(edit self, room: Size) {
     and shown.room == room
     and shown.supply() == @found.sheet.rooms[room].supply
 
-  @supply_field = SupplyField {}
+  @supply_field = SupplyField.new()
   @cursor.preview_row = 0
   @preview = Preview.new(@found, room)
 }

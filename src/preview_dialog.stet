@@ -12,9 +12,6 @@ import ./widgets { Row, name_column, number_column, row_table }
 import ./wording { amount, solved }
 import ./worksheet { Amount, Place }
 
-// Each key, and the L/s that it adds.
-const steps = [(']', 10), ('[', -10), ('>', 1), ('<', -1)]
-
 pub fn show(edit app: App) {
   claim app.counts_changes_since(old app)
 
@@ -40,32 +37,6 @@ pub fn show(edit app: App) {
   )
 }
 
-// Sees each event before the field does, and returns true if the field shouldn't get it.
-fn handle_step(edit field: SupplyField, shown: Preview, event: tui.Event) -> Bool {
-  for (key, liters) in steps {
-    if event == :key(:char(key), :plain) {
-      field = SupplyField.stepped(shown.supply(), liters)
-      return true
-    }
-  }
-
-  match event {
-    :key(:char('m'), :plain) => {
-      if shown.works is :range(span) { field = SupplyField.stepped(span.middle(), 0) }
-      return true
-    }
-    :key(:char(typed), :plain) if field.is_stepped and typed is '0'..='9' | '.' | '+' | '-' => {
-      field = SupplyField { text: "{typed}" }
-      return true
-    }
-    :paste(_) if field.is_stepped => field = SupplyField {}
-    :key(:up | :down | :page_up | :page_down, _) => {}  // These only scroll the doors.
-    else => field.is_stepped = false
-  }
-
-  false
-}
-
 fn supply_input(edit app: App, shown: Preview, current: Amount) {
   claim app.counts_changes_since(old app)
 
@@ -76,7 +47,7 @@ fn supply_input(edit app: App, shown: Preview, current: Amount) {
       and supply == shown.supply()
   }
 
-  ui.intercept_keys(event => handle_step(edit app.supply_field, shown, event))
+  ui.intercept_keys(event => app.supply_field.intercept(event, shown))
 
   var is_entered = false
   ui.row(() => {

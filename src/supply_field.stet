@@ -1,13 +1,16 @@
-// What's typed in the preview: a new supply, or a change to the worksheet's.
+// The preview's field: what each key does to it, and which supply its text means.
 import decimal
 import unicode
+import extra/tui
 import ./amount_entry { read_amount }
 import ./form
+import ./preview { Preview }
 import ./wording { thousandths }
 import ./worksheet { Amount, Thousandths }
 
-// `is_stepped` is true while the text is as a step left it, so that typing would begin a new entry.
-pub data SupplyField { text: Text = "", is_stepped: Bool = false }
+// `is_prefilled` is true while the text is as a step or `m` left it. Typing a number or pasting
+// then begins a new entry, and any other key but a scroll makes it text to edit.
+pub type SupplyField { pub text: Text = "", is_prefilled: Bool = false }
 
 pub table BadChange | message: Str {
   not_a_number      | "A change needs a number after its sign, with up to 3 decimals."
@@ -15,13 +18,47 @@ pub table BadChange | message: Str {
   above_largest     | "That would take the supply above the largest allowed."
 }
 
-// Stepping down stops at no supply.
-pub fn SupplyField.stepped(from: Amount, liters: Int) -> SupplyField {
-  SupplyField {
-    text: thousandths(max(i128(from.units) + i128(liters) * 1000, 0)),
-    is_stepped: true,
+pub fn SupplyField.new() -> SupplyField { SupplyField {} }
+
+// Sees each event before the text input does, and returns true if the input shouldn't get it.
+pub fn SupplyField.intercept(edit self, event: tui.Event, shown: Preview) -> Bool {
+  match event {
+    :key(:char(key), :plain) => return @intercept_char(key, shown)
+    :paste(_) if @is_prefilled => @begin_entry("")
+    :key(:up | :down | :page_up | :page_down, _) => {}  // These only scroll the doors.
+    else => @is_prefilled = false
   }
+
+  false
 }
+
+fn SupplyField.intercept_char(edit self, key: Char, shown: Preview) -> Bool {
+  match key {
+    ']' => @step(shown.supply(), 10)
+    '[' => @step(shown.supply(), -10)
+    '>' => @step(shown.supply(), 1)
+    '<' => @step(shown.supply(), -1)
+    'm' => if shown.works is :range(span) { @prefill(span.middle().units) }
+    '0'..='9' | '.' | '+' | '-' if @is_prefilled => @begin_entry("{key}")
+    else => {
+      @is_prefilled = false
+      return false
+    }
+  }
+
+  true
+}
+
+// Stepping down stops at no supply. A step past the largest is written out, for `read` to refuse.
+fn SupplyField.step(edit self, from: Amount, liters: Int) {
+  @prefill(max(i128(from.units) + i128(liters) * 1000, 0))
+}
+
+fn SupplyField.prefill(edit self, units: i128) {
+  self = SupplyField { text: thousandths(units), is_prefilled: true }
+}
+
+fn SupplyField.begin_entry(edit self, text: Str) { self = SupplyField { text } }
 
 // The supply that's meant, in a room whose supply in the worksheet is `current`.
 pub fn SupplyField.read(self, current: Amount) -> Amount {
