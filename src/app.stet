@@ -9,9 +9,9 @@ import ./pressures { Pressures }
 import ./preview { Preview }
 import ./report
 import ./supply_field { SupplyField }
-import ./wording
+import ./twins
 import ./working_supplies { WorkingSupplies }
-import ./worksheet { Amount, Door, Place, Problem, Room, Worksheet }
+import ./worksheet { Amount, Place, Problem, Room, Worksheet }
 
 // The page that's showing, and the selected row of each list.
 pub data Cursor {
@@ -228,16 +228,9 @@ fn App.enter(edit self, entry: Entry, at: Size?) {
   // A new room or case is selected, ready for its details.
   if at is none and entry is :room(_) { @cursor.room = @found.sheet.rooms.size - 1 }
   if at is none and entry is :case(_) { @cursor.case = @found.sheet.cases.size - 1 }
-  if entry is :door(door) and twin_of(door, @found.sheet.doors) is some(twin) {
-    @notice = wording.twin_warning(twin.name, door.name)
+  if entry is :door(door) and twins.of_door(@found.sheet.doors, door) is some(pair) {
+    @notice = pair.warning()
   }
-}
-
-// Another door between the same places, which may be this one seen from its other side.
-fn twin_of(door: Door, doors: [Door]) -> Door? {
-  doors.first_where(other => {
-    other.name != door.name and other.touches(door.from) and other.touches(door.to)
-  })
 }
 
 pub fn App.remove(edit self, target: Target) {

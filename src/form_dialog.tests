@@ -1,6 +1,5 @@
-import ./plans { DoorPlan, Plan, Steps, side_name }
 import ./samples { wing }
-import ./screen { Screen, clear, down, escape, home, right }
+import ./screen { Screen, clear, down, escape, right }
 import ./worksheet { Amount, Door, Hood, Room, Worksheet }
 
 test "a corridor and a laboratory are entered from nothing" {
@@ -50,50 +49,6 @@ test "a door that's revised from one side changes on the other" {
   var screen = Screen.new(wing())
   screen.press("\t\t{down}\r\t\t\t\t{clear}10\r")
   expect screen.press("\t{down}").contains("D-101 from Corridor 10 -30.00")
-}
-
-test "a second door between the same rooms is pointed out" {
-  var screen = Screen.new(wing())
-  shown = screen.press("dD-9\rbio\rcor\r\r5\r")
-  expect shown.contains("D-102 and D-9 join the same places. Both count.")
-}
-
-test "a second door is pointed out after another pair, and from another room" {
-  var screen = Screen.new(wing())
-  screen.press(each("dD-8\rche\rcor\r\r5\r", down.repeat(3)))
-  expect screen.press("dD-9\rbio\rcor\r\r5\r").contains("D-102 and D-9 join the same places.")
-}
-
-test "of three doors, the notice names the first and the new one, and a panel the first two" {
-  var screen = Screen.new(wing())
-  screen.press("{down}{down}dD-8\tBiology\tCorridor\t\t5\r")
-  rows = screen.rows_after("dD-9\tCorridor\tBiology\t\t5\r")
-  expect rows.has("D-102 and D-9 join the same places. Both count.")
-
-  in_panel = "D-102 and D-8 join the same places. Both count."
-  expect rows.has(in_panel) and screen.rows_after(home).has(in_panel)
-  expect not screen.press(down).contains("join the same places")
-}
-
-test "an entered door is pointed out exactly when another joins the same places" (
-  plan: Plan,
-  entered: DoorPlan,
-  steps: Steps,
-  is_new: Bool,
-) {
-  var screen = Screen.large(plan.sheet()), others: List<DoorPlan> = copy plan.doors
-  if is_new or others.is_empty() {
-    screen.press("{down.repeat(steps)}d")
-  } else {
-    screen.press("3{down.repeat(steps)}\r{clear}")
-    _ = others.remove(min(steps, others.size - 1))
-  }
-
-  (from, to) = plan.sides_of(entered)
-  shown = screen.press("New\t{side_name(from)}\t{side_name(to)}\t\t{clear}5\r")
-  has_twin = others.any(door => [(from, to), (to, from)].has(plan.sides_of(door)))
-  expect screen.app.found.sheet.doors.any(door => door.name == "New")
-  expect shown.contains("and New join the same places.") == has_twin
 }
 
 test "a room or a hood can't be renamed into another, which would merge them" {

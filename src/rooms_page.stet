@@ -3,8 +3,9 @@ import extra/term_ui as ui
 import ./app { App }
 import ./caption
 import ./record_list
+import ./twins
 import ./widgets { Row, name_column, number_column, verdict_style }
-import ./wording { amount, solved, thousandths, twin_warning }
+import ./wording { amount, solved, thousandths }
 import ./worksheet { Door, Hood, Place, Room }
 
 const welcome = """
@@ -89,8 +90,8 @@ fn air_panel(app: App, room: Room) {
     }
 
     pressure_lines(app, room)
-    if twin_doors(sheet.doors, room.place()) is some((first, second)) {
-      ui.text(twin_warning(first, second), style: widgets.doubtful)
+    if twins.at_place(sheet.doors, room.place()).first() is some(pair) {
+      ui.text(pair.warning(), style: widgets.doubtful)
     }
   })
 }
@@ -112,18 +113,6 @@ fn pressure_lines(app: App, room: Room) {
       style: widgets.doubtful,
     )
   }
-}
-
-// Names two of this place's doors that lead to the same side, in case one was entered twice.
-fn twin_doors(doors: [Door], place: Place) -> (Text, Text)? {
-  var door_to = Map<Place, Text>()
-  for door in doors {
-    if not door.touches(place) { continue }
-    if door_to.get(door.other_side(place)) is some(first) { return (first, door.name) }
-    door_to[door.other_side(place)] = door.name
-  }
-
-  none
 }
 
 fn hood_panel(edit app: App) {

@@ -18,10 +18,6 @@ pub fn arrow(door: Door) -> Text {
 
 pub fn required_way(door: Door) -> Text { "{door.from.title()} {arrow(door)} {door.to.title()}" }
 
-pub fn twin_warning(first: Str, second: Str) -> Text {
-  "{first} and {second} join the same places. Both count."
-}
-
 // The side that the air goes to.
 pub fn destination(door: Door, flow: Fraction?) -> Text {
   known = flow else return "unknown"
