@@ -3,7 +3,7 @@ import unicode { format_table }
 import ./assessment { Assessment }
 import ./verdict { Verdict, weakest_case }
 import ./wording { amount, destination, limit, required_way, solved, thousandths }
-import ./worksheet { Worksheet }
+import ./worksheet { Door, Worksheet }
 
 pub const heading = "LABORATORY AIRFLOW BALANCING REPORT"
 
@@ -30,23 +30,24 @@ fn names_of_cases(found: Assessment, door: Size, wanted: Verdict) -> List<Text> 
   names
 }
 
+// Each way that a door can fail in one case, and the words for it, in the order of the findings.
+fn faults_in_a_case(door: Door) -> List<(Verdict, Text)> {
+  [
+    (:reverses, "reverses"),
+    (:stalls, "has no flow"),
+    (:too_low, "is too low, under {limit(door.least_pa)} Pa,"),
+    (:too_high, "is too high, over {limit(door.greatest_pa)} Pa,"),
+  ]
+}
+
 fn findings(found: Assessment) -> Text {
   var text = ""
   for at in found.failing_doors() {
     door = found.sheet.doors[at]
     subject = "{door.name} ({required_way(door)})"
-    reversed = names_of_cases(found, at, :reverses)
-    still = names_of_cases(found, at, :stalls)
-    if not reversed.is_empty() { text.add("{subject} reverses in: {reversed.join(", ")}\n") }
-    if not still.is_empty() { text.add("{subject} has no flow in: {still.join(", ")}\n") }
-    low = names_of_cases(found, at, :too_low)
-    if door.least_pa is some(least) and not low.is_empty() {
-      text.add("{subject} is too low, under {amount(least)} Pa, in: {low.join(", ")}\n")
-    }
-
-    high = names_of_cases(found, at, :too_high)
-    if door.greatest_pa is some(greatest) and not high.is_empty() {
-      text.add("{subject} is too high, over {amount(greatest)} Pa, in: {high.join(", ")}\n")
+    for (fault, words) in faults_in_a_case(door) {
+      cases = names_of_cases(found, at, fault)
+      if not cases.is_empty() { text.add("{subject} {words} in: {cases.join(", ")}\n") }
     }
 
     if found.verdicts[at] is :unsolved { text.add("{subject} has a side with no pressure.\n") }
