@@ -52,7 +52,8 @@ pub spec fn Assessment.always_goes_forward(self, door: Door) -> Bool {
   @cases.size > 0 and every case in @cases { case.scaled_flow(door) > 0 }
 }
 
-// It's within the door's limits in every case, too.
+// There's a case, and in every one air crosses the door from its first side to its second, with a
+// difference that's within its limits.
 pub spec fn Assessment.is_always_sound(self, door: Door) -> Bool {
   @cases.size > 0 and every case in @cases { is_sound(door, case) }
 }

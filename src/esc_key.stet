@@ -17,6 +17,8 @@ pub fn is_pressed() -> Bool {
 
 fn hides_esc(event: tui.Event) -> Bool {
   match event {
+    // Even with Alt turned off, Esc and then `[` or `O` is read as the start of a code. If no code
+    // comes of it, tui gives the two keys as one, with Alt.
     :key(:char('[' | 'O'), :alt) => true
     :unknown(bytes) => bytes.starts_with("\x1b") and not is_terminals_code(bytes)
     else => false

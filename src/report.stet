@@ -7,7 +7,7 @@ import ./worksheet { Door, Worksheet }
 
 pub const heading = "LABORATORY AIRFLOW BALANCING REPORT"
 
-const model = """
+const introduction = """
   Flows are in L/s, pressures in Pa above outside, and leakage in L/s per Pa.
   A door's flow is its leakage times the pressure difference across it, and is
   positive from its first side to its second. Air must cross a door marked →
@@ -145,7 +145,7 @@ fn case_tables(found: Assessment, at: Size) -> Text {
 }
 
 pub fn text(found: Assessment) -> Text {
-  var report = "{heading}\n\n{found.summary()}\n\n{model}"
+  var report = "{heading}\n\n{found.summary()}\n\n{introduction}"
   report.add(section("Findings", findings(found)))
   report.add(section("Doors", door_table(found)))
   report.add(section("Pressure differences", difference_table(found)))

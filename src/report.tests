@@ -1,4 +1,4 @@
-import ./model as plain { Model, hood_total, is_open, limit_text, surplus, thousandths_text }
+import ./model { Model, hood_total, is_open, limit_text, surplus, thousandths_text }
 import ./plans { Plan, side_name }
 import ./samples { building, limited_wing, wing, wing_report }
 import ./worksheet { Case }
@@ -174,9 +174,9 @@ test "every figure and finding is the model's" (plan: Plan) {
   lines += expected_differences(expected) + expected_hoods(plan)
   for case in 0..plan.cases.size { lines += expected_case(expected, case) }
 
-  // The published report checks the layout and the fixed paragraph.
+  // The published report checks the layout and the introduction.
   written = text(Assessment.of(plan.sheet()))
-    .replace(model, "")
+    .replace(introduction, "")
     .lines()
     .map(line => line.words().list().join(" "))
     .filter(line => not line.is_empty() and not line.starts_with("--"))

@@ -94,7 +94,7 @@ pub fn judge(door: Door, cases: [Pressures]) -> Verdict {
           and any case in cases { case.scaled_flow(door) < 0 })
   }
 
-  // No door passes unless the laboratory's pressure is always below the corridor's.
+  // No door passes unless its From side's pressure is above its To side's in every case.
   claim if result is :passes {
     every case in cases { case.is_higher(door.from, door.to) }
   }
