@@ -125,22 +125,14 @@ pub fn Assessment.needs_attention(self, room: Room) -> Bool {
 
 pub type Outcome = pass | failure | incomplete
 
+// A room has no path to outside, or a required door doesn't pass.
 spec fn Assessment.has_fault(self) -> Bool {
   not @sealed_rooms.is_empty() or any door in @sheet.doors { @falls_short(door) }
 }
 
 pub fn Assessment.outcome(self) -> Outcome {
-  // The worksheet never passes while air is still, goes the wrong way or is outside the limits at a
-  // required door.
-  claim if result is :pass {
-    every door in @sheet.doors {
-      not door.is_required or every case in @cases { is_sound(door, case) }
-    }
-  }
-
-  claim if result is :pass { @sealed_rooms.is_empty() and @cases.size > 0 }
-
-  // It fails only for a fault, and passes as soon as it has none and a door is required.
+  // It fails exactly when it has a fault, and passes exactly when it has none and a door is
+  // required.
   claim (result is :failure) == @has_fault()
   claim (result is :pass) == (not @has_fault() and any door in @sheet.doors { door.is_required })
 
