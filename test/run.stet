@@ -9,6 +9,11 @@ import unix
 import extra/tui
 import /src/worksheet { Amount, Case, Door, Hood, Place, Room, Thousandths, Worksheet }
 
+const down = "\x1b[B"
+const escape = "\x1b"
+const backspace = "\x7f"
+const clear = "\x15"
+
 // `screen` is a terminal emulator, on which the program's output is played.
 type Running { child: exec.Child, terminal: net.ConnId, screen: tui.Pane }
 
@@ -122,25 +127,70 @@ fn large_building() -> Worksheet {
   sheet
 }
 
+// Nothing writes to this pipe, so reading it would never end.
+fn check_pipe_is_refused() {
+  file_details.make_pipe("lab.json", 0o600)
+  var running = Running.new()
+  running.press("", "isn't an ordinary file")
+  if running.wait_for_end().1 is not :exited(1) { panic("it didn't exit with 1") }
+  if io.stat("lab.json")?.kind != :pipe { panic("the pipe is gone") }
+  io.remove("lab.json")
+}
+
+// This needs there to be no lab.json yet.
+fn check_new_worksheet() {
+  drive([
+    ("", "Getting started"),
+    ("rLab\r10\r40\r", "No leakage path"),
+    ("dD1\r\r\r\r20\r", "PASS"),
+  ])
+  drive([("", "Pressure -1.50 Pa"), ("s", "Saved the report")])
+  if not io.read_text("lab-report.txt").contains("PASS: 1 of 1") { panic("the report is wrong") }
+}
+
+// Tries supplies to Lab 100, applies one that breaks its door, and saves the report.
+fn check_large_preview_and_report() {
+  io.save("lab.json", large_building().to_json())
+  drive([
+    ("", "PASS: 300 of 300 doors pass in 20 cases"),
+    ("{down}p", "Works: 0 to 145.914 L/s"),
+    ("m", "Supply: 100 → 72.957"),
+    ("145.915", "FAIL: 299 of 300"),
+    ("{backspace}4", "PASS: 300 of 300"),
+    ("{clear}200", "Supply: 100 → 200"),
+    ("", "BREAKS"),
+    ("]", "Supply: 100 → 210"),
+    ("+100", "Supply: 100 → 200"),
+    ("\rz", "Pressure 0.00 Pa against Lab 100"),
+    ("p150", "Supply: 200 → 150"),
+    ("", "0.00 → 0.00 Pa against Lab 100"),
+    ("{clear}\rs", "Saved the report"),
+  ])
+  if not io.read_text("lab-report.txt").contains("FAIL: 299 of 300") {
+    panic("the large report is wrong")
+  }
+}
+
 fn check_keys_during_a_solve() {
   contents = large_building().to_json()
   io.save("lab.json", contents)
   var running = Running.new()
   running.press("", "Hall 1")
-  running.press("\x1b[Bp", "Supply: 100 → 100")
-  running.type_slowly(["[", "\x1b", "[", "\r"], 200ms)
+  running.press("{down}p", "Supply: 100 → 100")
+  running.type_slowly(["[", escape, "[", "\r"], 200ms)
   running.press("", "Edit room")
   if io.read_text("lab.json") != contents { panic("a discarded preview was saved") }
 
   running.press("\rp", "Supply: 100 → 100")
-  running.type_slowly(["[", "\x1b[B", "[", "\r"], 200ms)
+  running.type_slowly(["[", down, "[", "\r"], 200ms)
   running.press("", "Supply 80 - exhaust")
   running.quit()
   if Worksheet.from_json(io.read("lab.json")).rooms[1].supply != 80 { panic("80 wasn't saved") }
 }
 
 // Renames Hall 1 after someone else has changed the file, and stops the program while it's busy
-// with the `waiting` keys. Those may change Lab 100's supply to `other_supply`, but nothing else.
+// with the `waiting` keys. Those start in Lab 100's preview, and may change its supply to
+// `other_supply`, but nothing else.
 fn check_stop(signal: unix.SignalKind, waiting: Str, other_supply: Amount? = none) {
   sheet = large_building()
   io.save("lab.json", sheet.to_json())
@@ -148,7 +198,7 @@ fn check_stop(signal: unix.SignalKind, waiting: Str, other_supply: Amount? = non
   running.press("", "Hall 1")
   theirs = "{sheet.to_json()}\n"
   io.save("lab.json", theirs)
-  running.press("\r\x15Lobby\r\x1b[Bp", "Supply: 100 → 100")
+  running.press("\r{clear}Lobby\r{down}p", "Supply: 100 → 100")
   running.type_slowly([waiting], 1s)
 
   if Exec.signal(running.child, signal, false) is not :done { panic("the signal wasn't sent") }
@@ -165,51 +215,26 @@ fn check_stop(signal: unix.SignalKind, waiting: Str, other_supply: Amount? = non
   if io.read_text("lab.json") != theirs { panic("their file was replaced") }
 }
 
-// Nothing writes to this pipe, so reading it would never end.
-fn check_pipe_is_refused() {
-  file_details.make_pipe("lab.json", 0o600)
-  var running = Running.new()
-  running.press("", "isn't an ordinary file")
-  if running.wait_for_end().1 is not :exited(1) { panic("it didn't exit with 1") }
-  if io.stat("lab.json")?.kind != :pipe { panic("the pipe is gone") }
-  io.remove("lab.json")
+// Sends a signal behind each kind of key that solves.
+fn check_signals_during_solves() {
+  for steps in [10, 60] { check_stop(:term, "]".repeat(steps)) }
+
+  type_and_erase = "5{backspace}"
+  check_stop(:int, type_and_erase.repeat(200))
+
+  // Once Enter has closed the preview, these keys open Lab 100's form, type 5 after its supply of
+  // 100, accept that and undo it. So the supply is 1005 if the signal comes just before an undo.
+  change_and_undo = "\r\t5\ru"
+  check_stop(:hup, "\r" + change_and_undo.repeat(200), other_supply: 1005)
+
+  reopen_preview = "\rp"
+  check_stop(:term, reopen_preview.repeat(500))
 }
 
 fn main() {
   check_pipe_is_refused()
-  drive([
-    ("", "Getting started"),
-    ("rLab\r10\r40\r", "No leakage path"),
-    ("dD1\r\r\r\r20\r", "PASS"),
-  ])
-  drive([("", "Pressure -1.50 Pa"), ("s", "Saved the report")])
-  if not io.read_text("lab-report.txt").contains("PASS: 1 of 1") { panic("the report is wrong") }
-
-  io.save("lab.json", large_building().to_json())
-  drive([
-    ("", "PASS: 300 of 300 doors pass in 20 cases"),
-    ("\x1b[Bp", "Works: 0 to 145.914 L/s"),
-    ("m", "Supply: 100 → 72.957"),
-    ("145.915", "FAIL: 299 of 300"),
-    ("\x7f4", "PASS: 300 of 300"),
-    ("\x15200", "Supply: 100 → 200"),
-    ("", "BREAKS"),
-    ("]", "Supply: 100 → 210"),
-    ("+100", "Supply: 100 → 200"),
-    ("\rz", "Pressure 0.00 Pa against Lab 100"),
-    ("p150", "Supply: 200 → 150"),
-    ("", "0.00 → 0.00 Pa against Lab 100"),
-    ("\x15\rs", "Saved the report"),
-  ])
-  if not io.read_text("lab-report.txt").contains("FAIL: 299 of 300") {
-    panic("the large report is wrong")
-  }
-
+  check_new_worksheet()
+  check_large_preview_and_report()
   check_keys_during_a_solve()
-  for presses in [10, 60] { check_stop(:term, "]".repeat(presses)) }
-
-  // These solve by an entry, by a change and its undoing, and by opening the preview.
-  check_stop(:int, "5\x7f".repeat(200))
-  check_stop(:hup, "\r" + "\r\t5\ru".repeat(200), other_supply: 1005)
-  check_stop(:term, "\rp".repeat(500))
+  check_signals_during_solves()
 }
