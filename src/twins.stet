@@ -7,8 +7,8 @@ pub data Twins { first: Text, second: Text }
 
 pub fn Twins.warning(self) -> Text { "{@first} and {@second} join the same places. Both count." }
 
-// For each of this place's doors that leads where an earlier one does, the earliest such and
-// itself.
+// Where several of this place's doors lead to one side, pairs the first with each later one. The
+// pairs are in the order of those later doors.
 pub fn at_place(doors: [Door], place: Place) -> List<Twins> {
   var found = List<Twins>(), first_to = Map<Place, Text>()
   for door in doors {
@@ -24,7 +24,7 @@ pub fn at_place(doors: [Door], place: Place) -> List<Twins> {
   found
 }
 
-// The earliest other door between the same places, and then this one, which is among `doors`.
+// Pairs the earliest other door between the same places with this one, which is among `doors`.
 pub fn of_door(doors: [Door], door: Door) -> Twins? {
   for pair in at_place(doors, door.from) {
     if pair.second == door.name { return pair }
